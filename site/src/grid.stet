@@ -1,0 +1,42 @@
+// The squares of the mattress. Row 0 is at the headboard.
+pub const columns = 7
+pub const rows = 5
+
+// No Square is off the mattress, so nobody can fall out of bed.
+pub data Square { column: Int, row: Int } where 0 <= column < columns and 0 <= row < rows
+
+// The ways to roll. When two are equally low, the earlier one wins.
+pub table Direction | dx: Int | dy: Int {
+  up                | 0       | -1
+  left              | -1      | 0
+  right             | 1       | 0
+  down              | 0       | 1
+}
+
+pub fn square_at(column: Int, row: Int) -> Square? {
+  if 0 <= column < columns and 0 <= row < rows { Square { column, row } } else { none }
+}
+
+// Every square, in reading order.
+pub fn all_squares() -> List<Square> {
+  List.filled_by(columns * rows, i => Square { column: i % columns, row: i / columns })
+}
+
+pub fn Square.shifted(self, dx: Int, dy: Int) -> Square? { square_at(@column + dx, @row + dy) }
+
+pub fn Square.toward(self, direction: Direction) -> Square? { @shifted(direction.dx, direction.dy) }
+
+// How many rolls it would take to get there. Neighbors are one step apart.
+pub fn Square.steps_to(self, other: Square) -> Int {
+  (@column - other.column).abs() + (@row - other.row).abs()
+}
+
+// Whether this is one of the eight squares around the other.
+pub fn Square.touches(self, other: Square) -> Bool {
+  max((@column - other.column).abs(), (@row - other.row).abs()) == 1
+}
+
+// A square is named as on a chessboard, with A1 at the top left.
+pub fn Square.name(self) -> Text { "{Char(u8(65 + @column))}{@row + 1}" }
+
+pub fn square_named(name: Str) -> Square? { all_squares().first_where(it => it.name() == name) }

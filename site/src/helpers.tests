@@ -1,0 +1,8 @@
+import ./bed { Bed, Blanket }
+import ./grid { Square }
+import ./sketch
+
+pub fn at(name: Str) -> Square { grid.square_named(name) else panic("there's no such square") }
+
+// A bed whose blanket is out of the way, over E4 to G5.
+pub fn bed_of(text: Str) -> Bed { sketch.bed_from(text, Blanket { column: 4, row: 3 }) }
