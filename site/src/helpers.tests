@@ -6,3 +6,8 @@ pub fn at(name: Str) -> Square { grid.square_named(name) else panic("there's no 
 
 // A bed whose blanket is out of the way, over E4 to G5.
 pub fn bed_of(text: Str) -> Bed { sketch.bed_from(text, Blanket { column: 4, row: 3 }) }
+
+// Each sleeper's name, square and bumps left, as in "Dad B2 4".
+pub fn roll_call(bed: Bed) -> List<Text> {
+  bed.sleepers.map(it => "{it.who.label} {it.square.name()} {it.bumps_left}")
+}

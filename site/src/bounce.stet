@@ -1,0 +1,68 @@
+// The first half of a flop, in which you land and those around you are bumped and bounced.
+import ./bed { Bed, Sleeper }
+import ./grid { Square }
+
+// Where a sleeper comes down, and the square of whoever stopped them short.
+pub data Flight { to: Square, hits: Square? = none }
+
+// Whether `to` is this many squares beyond `from`, on the straight line from the flop.
+spec fn is_beyond(to: Square, from: Square, flop: Square, squares: Int) -> Bool {
+  to.column == from.column + (from.column - flop.column) * squares
+    and to.row == from.row + (from.row - flop.row) * squares
+}
+
+// Someone beside the flop flies straight away from it, until the edge or a sleeper stops them.
+pub fn flight_of(sleeper: Sleeper, bed: Bed, flop: Square) -> Flight {
+  claim result.to == sleeper.square or (sleeper.square.touches(flop) and bed.is_free(result.to))
+  claim any squares in 0..=sleeper.who.bounce {
+    is_beyond(result.to, sleeper.square, flop, squares)
+  }
+
+  var to = sleeper.square
+  if not to.touches(flop) { return Flight { to } }
+  (dx, dy) = (to.column - flop.column, to.row - flop.row)
+  for flown in 0..sleeper.who.bounce {
+    invariant is_beyond(to, sleeper.square, flop, flown)
+    invariant to == sleeper.square or bed.is_free(to)
+
+    next = to.shifted(dx, dy) else break
+    if not bed.is_free(next) { return Flight { to, hits: next } }
+    to = next
+  }
+
+  Flight { to }
+}
+
+// Whether the flop, or someone that it throws, knocks against this square.
+pub fn is_jolted(square: Square, bed: Bed, flop: Square) -> Bool {
+  square.touches(flop) or bed.sleepers.any(other => flight_of(other, bed, flop).hits == square)
+}
+
+fn bounced(sleeper: Sleeper, bed: Bed, flop: Square) -> Sleeper {
+  feels_it = is_jolted(sleeper.square, bed, flop) and not bed.blanket.covers(sleeper.square)
+  Sleeper {
+    who: sleeper.who,
+    square: flight_of(sleeper, bed, flop).to,
+    bumps_left: if feels_it and not sleeper.is_awake() {
+      sleeper.bumps_left - 1
+    } else {
+      sleeper.bumps_left
+    },
+  }
+}
+
+// Everyone flies at once. Their lines lead apart, so no two can come down on the same square.
+pub fn after_bounce(bed: Bed, flop: Square) -> Bed {
+  claim result.sleepers.size == bed.sleepers.size
+  claim result.pillows == bed.pillows and result.your_column == bed.your_column
+  claim result.blanket == bed.blanket
+  claim every i, was in bed.sleepers {
+    now = result.sleepers[i]
+    is_bumped = is_jolted(was.square, bed, flop) and not bed.blanket.covers(was.square)
+    now.who == was.who
+      and now.square == flight_of(was, bed, flop).to
+      and now.bumps_left == max(0, was.bumps_left - (if is_bumped { 1 } else { 0 }))
+  }
+
+  Bed(bed.sleepers.map(it => bounced(it, bed, flop)), bed.pillows, bed.your_column, bed.blanket)
+}
