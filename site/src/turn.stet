@@ -1,0 +1,73 @@
+// One whole flop, from your landing to the last roll.
+import ./bed { Bed }
+import ./bounce { after_bounce, flight_of, is_jolted }
+import ./grid { Square }
+import ./roll { after_roll }
+
+// The first of `stages` is the bed after the bounce. One more follows for each sleeper's chance to
+// roll, so each of them feels the sag that the earlier rolls have left.
+pub type Turn {
+  pub readonly before: Bed,
+  pub readonly flop: Square,
+  pub readonly stages: List<Bed>,
+}
+  claim @stages.size == @before.sleepers.size + 1
+  claim every stage in @stages { stage.sleepers.size == @before.sleepers.size }
+
+pub fn Turn.after(self) -> read Bed { @stages[@stages.size - 1] }
+
+// Returns none if someone is lying there, or if the night is over.
+pub fn flop_onto(bed: Bed, flop: Square) -> Turn? {
+  claim (result is none) == (not bed.is_free(flop) or bed.outcome() != :unsettled)
+  claim if result is some(turn) {
+    turn.before == bed
+      and turn.flop == flop
+      and every i in 0..bed.sleepers.size { turn.stages[i + 1] == after_roll(turn.stages[i], i) }
+  }
+
+  // Nobody ends up more than one roll from where the bounce left them.
+  claim if result is some(turn) {
+    every i, was in bed.sleepers {
+      now = turn.after().sleepers[i]
+      now.who == was.who and now.square.steps_to(flight_of(was, bed, flop).to) <= 1
+    }
+  }
+
+  // The number above a sleeper goes down by one if they're bumped, and otherwise stays as it is.
+  claim if result is some(turn) {
+    every i, was in bed.sleepers {
+      is_bumped = is_jolted(was.square, bed, flop) and not bed.blanket.covers(was.square)
+      turn.after().sleepers[i].bumps_left == was.bumps_left - (if is_bumped { 1 } else { 0 })
+    }
+  }
+
+  if not bed.is_free(flop) or bed.outcome() != :unsettled { return none }
+  var stages: List<Bed> = [after_bounce(bed, flop)]
+  for index in 0..bed.sleepers.size {
+    invariant stages.size == index + 1 and stages[0] == after_bounce(bed, flop)
+    invariant every stage in stages { stage.sleepers.size == bed.sleepers.size }
+    invariant every i in 0..index { stages[i + 1] == after_roll(stages[i], i) }
+    invariant every i, landed in stages[0].sleepers {
+      now = stages[index].sleepers[i]
+      now.who == landed.who
+        and now.bumps_left == landed.bumps_left
+        and now.square.steps_to(landed.square) <= (if i < index { 1 } else { 0 })
+    }
+
+    stages.push(after_roll(stages[index], index))
+  }
+
+  Turn { before: bed, flop, stages }
+}
+
+// The harm that a player would never forgive: someone wakes although their number was above one,
+// or although they were tucked in.
+pub proof fn nobody_wakes_early(bed: Bed, flop: Square) {
+  claim if flop_onto(bed, flop) is some(turn) {
+    every i, was in bed.sleepers {
+      if was.bumps_left > 1 or bed.blanket.covers(was.square) {
+        not turn.after().sleepers[i].is_awake()
+      }
+    }
+  }
+}
