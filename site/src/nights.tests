@@ -1,0 +1,37 @@
+import ./family { Member }
+import ./search { shortest_route }
+import ./turn { flop_onto }
+
+test "the whole family is asleep in every night's bed, and your pillow is at the headboard" {
+  bed = nights[each(0..nights.size)].bed()
+  expect bed.sleepers.map(it => it.who) == Member.all
+  expect bed.outcome() == :unsettled
+  expect bed.pillows.any(it => it.column == bed.your_column and it.row == 0)
+}
+
+test "every night's solution wins it" {
+  night = nights[each(0..nights.size)]
+  var bed = night.bed()
+  for square in night.route() {
+    turn = flop_onto(bed, square) else panic("the flop was refused")
+    bed = turn.after()
+  }
+
+  expect bed.outcome() == :settled
+}
+
+test "no night can be won in fewer flops than its par" {
+  set_time_limit(120s)
+  night = nights[each(0..nights.size)]
+  expect shortest_route(night.bed(), night.par() - 1) is none
+}
+
+test "the search finds a win at par, when that's short" {
+  for night in nights.filter(it => it.par() <= 3) {
+    expect shortest_route(night.bed(), 3)?.size == night.par()
+  }
+}
+
+test "stars drop after par, and again after two more flops" {
+  expect [2, 3, 4, 5, 50].map(flops => nights[2].stars_for(flops)) == [3, 2, 2, 1, 1]
+}
