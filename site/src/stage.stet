@@ -1,0 +1,28 @@
+// The canvas that the bed is painted on.
+import browser
+import ./nights { nights }
+import ./paint/picture
+import ./surface { picture_height, picture_width }
+
+// Gives the canvas one pixel for each of the screen's, so that lines are sharp.
+fn fit_to_screen(canvas: HTMLCanvasElement) {
+  width = (F64(canvas.client_width) * min(window.device_pixel_ratio, 2.0)).to_int_clamped(1, 4000)
+  if canvas.width == width { return }
+  canvas.width = width
+  canvas.height = (F64(width) * picture_height / picture_width).round()
+}
+
+fn keep_painting(canvas: HTMLCanvasElement) {
+  pen = canvas.get_context("2d") else return
+  loop {
+    now = await Window.next_frame()
+    fit_to_screen(canvas)
+    picture.draw(pen, nights[0].bed(), now / 1000.0)
+  }
+}
+
+pub view Stage() {
+  <div class="stage">
+    <canvas role="img" aria-label="The family bed" on.mount={await keep_painting(element)}></canvas>
+  </div>
+}
