@@ -2,6 +2,7 @@
 import browser
 import ./nights { nights }
 import ./paint/picture
+import ./scene
 import ./surface { picture_height, picture_width }
 
 // Gives the canvas one pixel for each of the screen's, so that lines are sharp.
@@ -17,7 +18,7 @@ fn keep_painting(canvas: HTMLCanvasElement) {
   loop {
     now = await Window.next_frame()
     fit_to_screen(canvas)
-    picture.draw(pen, nights[0].bed(), now / 1000.0)
+    picture.draw(pen, scene.still(nights[0].bed()), now / 1000.0)
   }
 }
 

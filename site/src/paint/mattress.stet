@@ -51,16 +51,13 @@ fn sheet_color(depth: F64, shade: F64) -> Text {
   "hsl({mix(212.0, 256.0, depth).to_fixed(0)} {mix(56.0, 24.0, depth).to_fixed(0)}% {lightness.to_fixed(1)}%)"
 }
 
-// The path around a rectangle of squares, bent to lie on the mattress.
+// The path around a rectangle on the bed, bent to lie on the mattress.
 pub fn outline(surface: Surface, x: F64, y: F64, width: F64, height: F64) -> Text {
   var path = "M{in_path(surface.point(x, y))}", at_x = x, at_y = y
-  for (dx, dy, length) in [
-    (1.0, 0.0, width),
-    (0.0, 1.0, height),
-    (-1.0, 0.0, width),
-    (0.0, -1.0, height),
-  ] {
-    for _ in 0..length.to_int_clamped(1, columns) {
+  for (across, down) in [(width, 0.0), (0.0, height), (-width, 0.0), (0.0, -height)] {
+    pieces = (across + down).abs().ceil().to_int_clamped(1, columns)
+    (dx, dy) = (across / F64(pieces), down / F64(pieces))
+    for _ in 0..pieces {
       from = surface.point(at_x, at_y)
       middle = surface.point(at_x + dx / 2.0, at_y + dy / 2.0)
       at_x += dx
@@ -88,7 +85,9 @@ pub fn in_path(point: Point) -> Text { "{point.x.to_fixed(1)} {point.y.to_fixed(
 pub fn draw_sag_numbers(pen: CanvasRenderingContext2D, surface: Surface, bed: Bed, size: F64) {
   for square in grid.all_squares() {
     sag = bed.sag_at(square)
-    corner = surface.point(F64(square.column) + 0.17, F64(square.row) + 0.85)
-    write(pen, "{sag}", corner.x, corner.y, size, if sag >= dark_sag { "#ffffff" } else { ink })
+    corner = surface.point(F64(square.column) + 0.18, F64(square.row) + 0.84)
+    is_dark = sag >= dark_sag and not bed.blanket.covers(square)
+    (color, halo) = if is_dark { ("white", "#3c3a78") } else { (ink, "rgb(225 232 250 / 0.55)") }
+    write(pen, "{sag}", corner.x, corner.y, size, color, halo: halo)
   }
 }

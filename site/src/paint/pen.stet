@@ -38,11 +38,25 @@ pub fn line(pen: CanvasRenderingContext2D, path: Str, color: Str, width: F64) {
   pen.stroke(Path2D(path))
 }
 
-// Writes text with its middle at the point.
-pub fn write(pen: CanvasRenderingContext2D, text: Str, x: F64, y: F64, size: F64, color: Str) {
+// Writes text with its middle at the point. A halo keeps it readable on whatever is behind it.
+pub fn write(
+  pen: CanvasRenderingContext2D,
+  text: Str,
+  x: F64,
+  y: F64,
+  size: F64,
+  color: Str,
+  halo: Str? = none,
+) {
   pen.font = "700 {size.to_fixed(1)}px ui-rounded, 'Trebuchet MS', system-ui, sans-serif"
   pen.text_align = :center
   pen.text_baseline = :middle
+  if halo is some(halo_color) {
+    pen.stroke_style = halo_color
+    pen.line_width = size / 4.0
+    pen.stroke_text(text, x, y)
+  }
+
   pen.fill_style = color
   pen.fill_text(text, x, y)
 }

@@ -1,18 +1,47 @@
 // Paints the whole picture, from back to front.
 import browser
+import ./bedding
 import ./frame
 import ./mattress
-import ../bed { Bed }
-import ../surface { picture_height, picture_width, surface_of }
+import ./sleepers
+import ../scene { Scene }
+import ../surface { picture_height, picture_width }
 
-pub fn draw(pen: CanvasRenderingContext2D, bed: Bed, clock: F64) {
+// `clock` is in seconds, and drives the breathing and the lights.
+pub fn draw(pen: CanvasRenderingContext2D, scene: Scene, clock: F64) {
   scale = F64(pen.canvas.width) / picture_width
   pen.set_transform(scale, 0, 0, scale, 0, 0)
   pen.clear_rect(0, 0, picture_width, picture_height)
 
-  sheet = surface_of(bed)
   frame.draw_headboard(pen, clock)
-  mattress.draw_mattress(pen, sheet)
+  mattress.draw_mattress(pen, scene.surface)
   frame.draw_footboard(pen)
-  mattress.draw_sag_numbers(pen, sheet, bed, 17.0)
+  draw_family(pen, scene, clock)
+  draw_numbers(pen, scene)
+}
+
+fn draw_family(pen: CanvasRenderingContext2D, scene: Scene, clock: F64) {
+  surface = scene.surface
+  bedding.draw_pillows(pen, scene.bed, surface)
+  for figure in scene.figures { sleepers.draw_body(pen, figure, surface, clock) }
+  bedding.draw_blanket(pen, scene)
+
+  // The blanket mustn't hide a pillow, so those under it are drawn again.
+  pen.save()
+  pen.clip(Path2D(bedding.blanket_edge(scene)))
+  bedding.draw_pillows(pen, scene.bed, surface)
+  pen.restore()
+
+  bedding.draw_your_space(pen, scene.bed, surface)
+  for figure in scene.figures {
+    sleepers.draw_head(pen, figure, surface, clock)
+    sleepers.draw_snores(pen, figure, surface, clock)
+  }
+}
+
+fn draw_numbers(pen: CanvasRenderingContext2D, scene: Scene) {
+  // On a phone the picture is small, so its numbers are drawn larger.
+  size = if pen.canvas.client_width < 520 { 1.35 } else { 1.0 }
+  mattress.draw_sag_numbers(pen, scene.surface, scene.bed, 17.0 * size)
+  for figure in scene.figures { sleepers.draw_bumps_left(pen, figure, scene.surface, size) }
 }

@@ -1,0 +1,38 @@
+// What the picture shows at one moment, which may be between two states of the bed.
+import ./bed { Bed, Sleeper }
+import ./family { Member }
+import ./surface { Spot, Surface, middle_of, surface_of }
+
+pub type Mood = cozy | dozing | stirring | startled | awake
+
+// `lift` is their height above the sheet, and `spin` how far they have turned over, in radians.
+pub data Figure {
+  who: Member,
+  spot: Spot,
+  mood: Mood,
+  bumps_left: Int,
+  lift: F64 = 0.0,
+  spin: F64 = 0.0,
+}
+
+// `blanket` is the blanket's top left corner.
+pub data Scene { bed: Bed, surface: Surface, figures: List<Figure>, blanket: Spot }
+
+pub fn still(bed: Bed) -> Scene {
+  Scene {
+    bed,
+    surface: surface_of(bed),
+    figures: bed.sleepers.map(sleeper => figure_of(sleeper, bed)),
+    blanket: Spot { x: F64(bed.blanket.column), y: F64(bed.blanket.row) },
+  }
+}
+
+fn figure_of(sleeper: Sleeper, bed: Bed) -> Figure {
+  mood: Mood = match sleeper.bumps_left {
+    0 => :awake
+    1 => :stirring
+    else => if bed.has_pillow(sleeper.square) { :cozy } else { :dozing }
+  }
+
+  Figure { who: sleeper.who, spot: middle_of(sleeper.square), mood, bumps_left: sleeper.bumps_left }
+}
