@@ -1,6 +1,6 @@
 @import "stet/look";
 
-@palette { color: #f2b552 }
+@palette { color: #8f84f0 }
 
 :root {
   --radius: 12px;
@@ -9,6 +9,7 @@
   --moonlight: #f6efe2;
   --dim: #b9b4de;
   --gold: #ffd37a;
+  --glass: rgb(255 255 255 / 0.07);
 }
 
 body {
@@ -38,22 +39,37 @@ h1 {
   color: var(--gold);
 }
 
-.room > main {
-  display: flex;
-  justify-content: center;
-  align-items: center;
-  gap: 2rem;
-}
-
 /* The bed is as large as the window's height allows. */
-.stage {
-  position: relative;
-  flex: 0 1 max(26rem, (100dvh - 4.5rem) * 800 / 730);
-  min-width: 0;
+.room > main {
+  display: grid;
+  grid-template:
+    "stage briefing" auto
+    "stage controls" auto
+    "stage family" 1fr
+    / minmax(0, max(22rem, (100dvh - 4.5rem) * 800 / 730)) 22rem;
+  justify-content: center;
+  align-items: start;
+  gap: 0.9rem 2rem;
 }
 
-.stage canvas {
+.stage {
+  grid-area: stage;
+  position: relative;
+}
+
+.stage > canvas {
   display: block;
   width: 100%;
   aspect-ratio: 800 / 730;
+}
+
+@media (max-width: 56rem) and (orientation: portrait), (max-width: 40rem) {
+  .room { padding-inline: 0.75rem; }
+
+  .room > main {
+    grid-template: "briefing" "stage" "controls" "family" / minmax(0, 42rem);
+    gap: 0.6rem;
+  }
+
+  .stage { margin-inline: -0.6rem; }
 }

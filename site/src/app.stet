@@ -1,8 +1,13 @@
+import ./panel { Briefing, Controls }
 import ./stage { Stage }
 
 view Page() {
   <div class="room dark">
     <header><h1>"Everyone on One Mattress"</h1></header>
-    <main><Stage/></main>
+    <main>
+      <Briefing/>
+      <Stage/>
+      <Controls/>
+    </main>
   </div>
 }

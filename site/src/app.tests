@@ -1,19 +1,70 @@
-import test_tabs { BrowserTab, css, open_tab, wait }
+import test_tabs { BrowserTab, css, wait }
+import ./tab { flop, goals, news, open_game, painted, score, square }
 
 with test_tabs
 
-// How bright the canvas is at a point of the picture, from 0 to 765.
 fn brightness(tab: BrowserTab, x: F64, y: F64) -> Int {
-  scale = tab.bounding_box(css(".stage canvas")).width / 800.0
-  color = tab.color_at(css(".stage canvas"), x * scale, y * scale)
+  color = painted(tab, x, y)
   color.r + color.g + color.b
 }
 
 test "the mattress is painted darker where it sags more" {
-  tab = open_tab("/")
-  wait(100ms)
+  tab = open_game()
+  wait(1s)
 
   // On the first night, the sag is 0 at A5, 5 at B5 and 10 at C5.
   expect brightness(tab, 94.0, 561.0) > brightness(tab, 196.0, 563.0)
   expect brightness(tab, 196.0, 563.0) > brightness(tab, 298.0, 566.0)
+}
+
+test "each square says what's on it" {
+  tab = open_game()
+
+  // Dad gives 21, Mum 6 and the dog 8.
+  expect tab.name_of(square("C1")) == "C1, sag 35, Dad with 4 bumps left, pillow"
+
+  // Dad gives 7, Mum 6, the dog 8 and Pip 4.
+  expect tab.name_of(square("D2")) == "D2, sag 25, your space"
+  expect tab.name_of(square("D4")) == "D4, sag 10, blanket"
+  expect goals(tab) == ["3 of 7 heads on pillows", "Your space is clear", "Everyone is asleep"]
+  expect score(tab) == "0 flops Par 1"
+}
+
+test "a flop bumps, bounces and rolls the family, and says so" {
+  tab = open_game()
+  flop(tab, "D2")
+
+  // Pip flies into Otis, so he is bumped too.
+  expect news(tab)
+    == "Bumped: Dad, Mum, Biscuit, Otis and Pip. Bounced: Biscuit and Pip. "
+      + "Rolled: Biscuit, Otis, Pip and Crumpet."
+  expect goals(tab)[0] == "7 of 7 heads on pillows"
+  expect score(tab) == "1 flop Par 1"
+}
+
+test "a flop onto a sleeper is refused, and isn't counted" {
+  tab = open_game()
+  flop(tab, "C1")
+  expect news(tab) == "That's Dad! Flop onto an empty square."
+  expect score(tab) == "0 flops Par 1" and tab.is_disabled("Undo")
+}
+
+test "Undo takes back one flop, and Restart all of them" {
+  tab = open_game()
+  flop(tab, "C5 C5")
+  expect tab.name_of(square("E5")).contains("Ivy with 4 bumps left")
+  tab.click("Undo")
+  expect score(tab) == "1 flop Par 1"
+  tab.click("Restart")
+  expect score(tab) == "0 flops Par 1" and tab.is_disabled("Undo")
+  expect tab.name_of(square("D5")) == "D5, sag 15, Ivy with 5 bumps left, pillow"
+}
+
+test "the arrow keys move over the bed and stop at its edge, and Enter flops" {
+  tab = open_game()
+  tab.focus(square("D3"))
+  for key in ["left", "up", "up", "up", "right", "down"] { tab.press(key) }
+  expect tab.is_focused(square("D2"))
+  tab.press("enter")
+  expect score(tab) == "1 flop Par 1"
 }

@@ -1,8 +1,9 @@
 // The canvas that the bed is painted on.
 import browser
-import ./nights { nights }
 import ./paint/picture
+import ./play
 import ./scene
+import ./squares { Squares }
 import ./surface { picture_height, picture_width }
 
 // Gives the canvas one pixel for each of the screen's, so that lines are sharp.
@@ -18,12 +19,13 @@ fn keep_painting(canvas: HTMLCanvasElement) {
   loop {
     now = await Window.next_frame()
     fit_to_screen(canvas)
-    picture.draw(pen, scene.still(nights[0].bed()), now / 1000.0)
+    picture.draw(pen, scene.still(play.game.bed), now / 1000.0)
   }
 }
 
 pub view Stage() {
   <div class="stage">
     <canvas role="img" aria-label="The family bed" on.mount={await keep_painting(element)}></canvas>
+    <Squares/>
   </div>
 }

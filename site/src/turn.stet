@@ -1,6 +1,7 @@
 // One whole flop, from your landing to the last roll.
-import ./bed { Bed }
+import ./bed { Bed, Sleeper }
 import ./bounce { after_bounce, flight_of, is_jolted }
+import ./family { Member }
 import ./grid { Square }
 import ./roll { after_roll }
 
@@ -15,6 +16,27 @@ pub type Turn {
   claim every stage in @stages { stage.sleepers.size == @before.sleepers.size }
 
 pub fn Turn.after(self) -> read Bed { @stages[@stages.size - 1] }
+
+pub fn Turn.bumped(self) -> List<Member> {
+  who_changed(@before, @stages[0], (was, now) => was.bumps_left != now.bumps_left)
+}
+
+pub fn Turn.bounced(self) -> List<Member> {
+  who_changed(@before, @stages[0], (was, now) => was.square != now.square)
+}
+
+pub fn Turn.rolled(self) -> List<Member> {
+  who_changed(@stages[0], @after(), (was, now) => was.square != now.square)
+}
+
+fn who_changed(before: Bed, after: Bed, differs: fn(Sleeper, Sleeper) -> Bool) -> List<Member> {
+  var changed = List<Member>()
+  for i, was in before.sleepers {
+    if differs(was, after.sleepers[i]) { changed.push(was.who) }
+  }
+
+  changed
+}
 
 // Returns none if someone is lying there, or if the night is over.
 pub fn flop_onto(bed: Bed, flop: Square) -> Turn? {

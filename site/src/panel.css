@@ -1,0 +1,70 @@
+p, h2, ul { margin: 0; }
+
+.briefing { grid-area: briefing; }
+
+.eyebrow {
+  color: var(--gold);
+  font-size: 0.8rem;
+  font-weight: 600;
+  letter-spacing: 0.1em;
+  text-transform: uppercase;
+}
+
+h2 {
+  margin-block: 0.1rem 0.35rem;
+  font-size: 1.75rem;
+}
+
+.briefing p:last-child {
+  color: var(--dim);
+  font-size: 1rem;
+  line-height: 1.4;
+}
+
+.controls {
+  grid-area: controls;
+  display: grid;
+  gap: 0.7rem;
+  padding: 0.9rem 1rem;
+  border-radius: 1rem;
+  background: var(--glass);
+}
+
+.score {
+  display: flex;
+  align-items: baseline;
+  justify-content: space-between;
+}
+
+.score strong { font-size: 1.4rem; }
+.score span { color: var(--dim); }
+
+.goals {
+  display: grid;
+  gap: 0.25rem;
+  padding: 0;
+  list-style: none;
+}
+
+.goals li {
+  display: flex;
+  align-items: center;
+  gap: 0.5rem;
+}
+
+.goals .met { color: #9fe3bd; }
+
+.buttons {
+  display: flex;
+  gap: 0.5rem;
+}
+
+.buttons button { flex: 1; }
+
+/* There's room for two lines, so that nothing below jumps when the news changes. */
+.news {
+  min-height: 2.8em;
+  color: var(--gold);
+  font-size: 0.9rem;
+  line-height: 1.4;
+}

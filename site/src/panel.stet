@@ -1,0 +1,63 @@
+// The panel beside the bed, which says how the night is going.
+import icons { Icon }
+import ./nights { nights }
+import ./play
+import ./words
+
+pub view Briefing() {
+  night = play.game.night()
+
+  <section class="briefing">
+    <p class="eyebrow">"Night {play.game.index + 1} of {nights.size}"</p>
+    <h2>{night.title}</h2>
+    <p>{night.lesson}</p>
+  </section>
+}
+
+pub view Controls() {
+  <section class="controls">
+    <p class="score">
+      <strong>{play.game.flops.size.with_noun("flop", "flops")}</strong>
+      " "
+      <span>"Par {play.game.night().par()}"</span>
+    </p>
+    <Goals/>
+    <div class="buttons">
+      <button disabled={not play.can_undo} on.click={play.take_back()}>
+        <Icon name={icons.undo_2}/>"Undo"
+      </button>
+      <button disabled={not play.can_undo} on.click={play.restart()}>
+        <Icon name={icons.rotate_ccw}/>"Restart"
+      </button>
+    </div>
+    <p class="news" role="status">{play.news}</p>
+  </section>
+}
+
+view Goals() {
+  bed = play.game.bed
+  (heads, intruders, woken) = (bed.heads_on_pillows(), bed.in_your_space(), bed.woken())
+
+  <ul class="goals">
+    <Goal is_met={heads == bed.sleepers.size}>
+      "{heads} of {bed.sleepers.size} heads on pillows"
+    </Goal>
+    <Goal is_met={intruders.is_empty()}>
+      if intruders.is_empty() {
+        "Your space is clear"
+      } else {
+        "{words.names(intruders)} in your space"
+      }
+    </Goal>
+    <Goal is_met={woken.is_empty()}>
+      if woken.is_empty() { "Everyone is asleep" } else { "{words.names(woken)} woke up" }
+    </Goal>
+  </ul>
+}
+
+view Goal(is_met: Bool, children: view()) {
+  <li class.met={is_met}>
+    <Icon name={if is_met { icons.circle_check } else { icons.circle_dashed }}/>
+    children()
+  </li>
+}

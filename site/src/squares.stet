@@ -1,0 +1,53 @@
+// A clear button lies over each square of the picture, for the pointer, the keyboard and screen
+// readers alike.
+import ./grid { Direction, Square }
+import ./play
+import ./surface { Surface, picture_height, picture_width, square_width, surface_of }
+import ./words
+
+// The one square that Tab stops at. The arrow keys move it.
+var cursor = Square { column: 3, row: 2 }
+
+fn move_cursor(direction: Direction) {
+  @cursor = @cursor.toward(direction) else return
+  Window.focus("square-{@cursor.name()}")
+}
+
+pub view Squares() {
+  live sheet = surface_of(play.game.bed)
+
+  <div
+    class="squares"
+    role="group"
+    aria-label="Squares of the bed"
+    on.keydown.up.prevent={move_cursor(:up)}
+    on.keydown.left.prevent={move_cursor(:left)}
+    on.keydown.right.prevent={move_cursor(:right)}
+    on.keydown.down.prevent={move_cursor(:down)}
+  >
+    for square in grid.all_squares() key square.name() {
+      <SquareButton square={square} sheet={@sheet}/>
+    }
+  </div>
+}
+
+// A button sinks with its square, so that a press lands where it seems to.
+view SquareButton(square: Square, sheet: Surface) {
+  top = sheet.point(F64(square.column) + 0.5, F64(square.row)).y
+  bottom = sheet.point(F64(square.column) + 0.5, F64(square.row) + 1.0).y
+  left = surface.left + F64(square.column) * square_width
+
+  <button
+    id="square-{square.name()}"
+    class="plain"
+    class.taken={not play.game.bed.is_free(square)}
+    aria-label={words.describe_square(play.game.bed, square)}
+    tabindex={if square == @cursor { 0 } else { -1 }}
+    style.left="{100.0 * left / picture_width}%"
+    style.width="{100.0 * square_width / picture_width}%"
+    style.top="{100.0 * top / picture_height}%"
+    style.height="{100.0 * (bottom - top) / picture_height}%"
+    on.focus={@cursor = square}
+    on.click={play.flop(square)}
+  ></button>
+}

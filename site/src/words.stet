@@ -1,0 +1,37 @@
+// Puts the bed, and what a flop does to it, into words.
+import ./bed { Bed }
+import ./family { Member }
+import ./grid { Square }
+import ./turn { Turn }
+
+// As in "Dad, Ivy and Pip".
+pub fn names(members: [Member]) -> Text {
+  labels = members.map(who => Text(who.label))
+  if labels.size <= 1 { return labels.join("") }
+  "{labels[..labels.size - 1].join(", ")} and {labels[labels.size - 1]}"
+}
+
+// Everything that the picture shows on a square, for someone who can't see it.
+pub fn describe_square(bed: Bed, square: Square) -> Text {
+  var parts: List<Text> = [square.name(), "sag {bed.sag_at(square)}"]
+  if bed.sleeper_at(square) is some(sleeper) {
+    parts.push("{sleeper.who.label} with {sleeper.bumps_left.with_noun("bump", "bumps")} left")
+  }
+
+  if bed.has_pillow(square) { parts.push("pillow") }
+  if bed.is_yours(square) { parts.push("your space") }
+  if bed.blanket.covers(square) { parts.push("blanket") }
+  parts.join(", ")
+}
+
+// As in "Bumped: Dad and Pip. Bounced: Pip. Rolled: Ivy."
+pub fn describe_turn(turn: Turn) -> Text {
+  var sentences = List<Text>()
+  for (label, members) in [
+    ("Bumped", turn.bumped()), ("Bounced", turn.bounced()), ("Rolled", turn.rolled()),
+  ] {
+    if not members.is_empty() { sentences.push("{label}: {names(members)}.") }
+  }
+
+  if sentences.is_empty() { "Nobody stirred." } else { sentences.join(" ") }
+}
