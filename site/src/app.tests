@@ -1,4 +1,4 @@
-import test_tabs { BrowserTab, css, wait }
+import test_tabs { BrowserTab, becomes_true, wait }
 import ./tab { flop, goals, news, open_game, painted, score, square }
 
 with test_tabs
@@ -67,4 +67,34 @@ test "the arrow keys move over the bed and stop at its edge, and Enter flops" {
   expect tab.is_focused(square("D2"))
   tab.press("enter")
   expect score(tab) == "1 flop Par 1"
+}
+
+test "the goals keep time with the picture" {
+  tab = open_game()
+  tab.click(square("D2"))
+  expect goals(tab)[0] == "3 of 7 heads on pillows"
+  expect becomes_true(5s, () => goals(tab)[0] == "5 of 7 heads on pillows")
+  expect becomes_true(5s, () => goals(tab)[0] == "7 of 7 heads on pillows")
+}
+
+test "a double click is one flop, even for someone who has turned motion off" {
+  tab = open_game()
+  tab.set_reduced_motion(each(false, true))
+  tab.double_click(square("A5"))
+  expect score(tab) == "1 flop Par 1"
+}
+
+test "a press while the bed is moving skips to the end of the flop" {
+  tab = open_game()
+  tab.click(square("D2"))
+  tab.click(square("A5"))
+  expect goals(tab)[0] == "7 of 7 heads on pillows" and score(tab) == "1 flop Par 1"
+}
+
+test "Undo in the middle of a flop stops it for good" {
+  tab = open_game()
+  tab.click(square("D2"))
+  wait(1s)
+  tab.click("Undo")
+  always(() => goals(tab)[0] == "3 of 7 heads on pillows", () => wait(3s))
 }

@@ -35,7 +35,7 @@ pub view Controls() {
 }
 
 view Goals() {
-  bed = play.game.bed
+  bed = play.shown_bed
   (heads, intruders, woken) = (bed.heads_on_pillows(), bed.in_your_space(), bed.woken())
 
   <ul class="goals">

@@ -15,8 +15,21 @@ pub data Figure {
   spin: F64 = 0.0,
 }
 
+// Your height goes from 0, on the sheet, to 1, where you're out of sight.
+pub type You = away | flopping(spot: Spot, height: F64) | in_bed(height: F64)
+
+// A fold of the blanket, which stretches part of the way to a rolling sleeper's hand.
+pub data Tug { hand: Spot, stretch: F64 }
+
 // `blanket` is the blanket's top left corner.
-pub data Scene { bed: Bed, surface: Surface, figures: List<Figure>, blanket: Spot }
+pub data Scene {
+  bed: Bed,
+  surface: Surface,
+  figures: List<Figure>,
+  blanket: Spot,
+  you: You,
+  tug: Tug? = none,
+}
 
 pub fn still(bed: Bed) -> Scene {
   Scene {
@@ -24,6 +37,7 @@ pub fn still(bed: Bed) -> Scene {
     surface: surface_of(bed),
     figures: bed.sleepers.map(sleeper => figure_of(sleeper, bed)),
     blanket: Spot { x: F64(bed.blanket.column), y: F64(bed.blanket.row) },
+    you: if bed.outcome() == :settled { :in_bed(0.0) } else { :away },
   }
 }
 

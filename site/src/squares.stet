@@ -48,6 +48,6 @@ view SquareButton(square: Square, sheet: Surface) {
     style.top="{100.0 * top / picture_height}%"
     style.height="{100.0 * (bottom - top) / picture_height}%"
     on.focus={@cursor = square}
-    on.click={play.flop(square)}
+    on.click={if event.click_count < 2 { play.flop(square) }}
   ></button>
 }

@@ -2,7 +2,9 @@
 import browser
 import ./paint/picture
 import ./play
-import ./scene
+import ./playback
+import ./replay
+import ./scene { Scene }
 import ./squares { Squares }
 import ./surface { picture_height, picture_width }
 
@@ -14,12 +16,17 @@ fn fit_to_screen(canvas: HTMLCanvasElement) {
   canvas.height = (F64(width) * picture_height / picture_width).round()
 }
 
+fn current_scene() -> Scene {
+  playing = playback.playing else return scene.still(play.game.bed)
+  replay.scene_during(playing.turn, playing.beat, playback.share)
+}
+
 fn keep_painting(canvas: HTMLCanvasElement) {
   pen = canvas.get_context("2d") else return
   loop {
     now = await Window.next_frame()
     fit_to_screen(canvas)
-    picture.draw(pen, scene.still(play.game.bed), now / 1000.0)
+    picture.draw(pen, current_scene(), if playback.wants_stillness() { 0.0 } else { now / 1000.0 })
   }
 }
 

@@ -28,8 +28,17 @@ pub fn middle_of(square: Square) -> Spot {
 
 pub fn mix(from: F64, to: F64, share: F64) -> F64 { from + (to - from) * share }
 
+// The wave that spreads from a flop. It's only for show, and dies away as `age` goes from 0 to 1.
+pub data Ripple { from: Spot, age: F64 }
+
+fn Ripple.depth(self, x: F64, y: F64) -> F64 {
+  distance = (x - @from.x).hypot(y - @from.y)
+  strength = 60.0 * min(@age * 10.0, 1.0) * (1.0 - @age) * (1.0 - @age)
+  strength * (distance * 1.9 - @age * 11.0 + 1.2).cos() / (1.0 + distance * distance * 0.4)
+}
+
 // `sag` has each square's, in reading order.
-pub data Surface { sag: List<F64> }
+pub data Surface { sag: List<F64>, ripple: Ripple? = none }
 
 pub fn surface_of(bed: Bed) -> Surface {
   Surface { sag: grid.all_squares().map(square => F64(bed.sag_at(square))) }
@@ -47,7 +56,7 @@ fn Surface.depth(self, x: F64, y: F64) -> F64 {
   across = x - 0.5 - F64(column)
   upper = mix(@sag_of(column, row), @sag_of(column + 1, row), across)
   lower = mix(@sag_of(column, row + 1), @sag_of(column + 1, row + 1), across)
-  mix(upper, lower, y - 0.5 - F64(row))
+  mix(upper, lower, y - 0.5 - F64(row)) + (@ripple?.depth(x, y) else 0.0)
 }
 
 pub fn Surface.point(self, x: F64, y: F64) -> Point {

@@ -4,7 +4,7 @@ import math { tau }
 import ./mattress { outline }
 import ./pen { disc, line, oval, placed, shape, write }
 import ../bed { Bed, blanket_columns, blanket_rows }
-import ../scene { Scene }
+import ../scene { Scene, Tug }
 import ../surface { Surface, middle_of }
 
 const pillow = "M-44 -27 Q0 -35 44 -27 Q39 0 44 26 Q0 33 -44 26 Q-39 0 -44 -27 Z"
@@ -45,6 +45,7 @@ pub fn blanket_edge(scene: Scene) -> Text {
 }
 
 pub fn draw_blanket(pen: CanvasRenderingContext2D, scene: Scene) {
+  if scene.tug is some(tug) { draw_tug(pen, scene, tug) }
   edge = blanket_edge(scene)
   placed(pen, 2.0, 7.0, () => line(pen, edge, "rgb(30 24 90 / 0.3)", 9.0))
 
@@ -59,6 +60,20 @@ pub fn draw_blanket(pen: CanvasRenderingContext2D, scene: Scene) {
   pen.set_line_dash([5.0, 7.0])
   line(pen, edge, "#fbe9dc", 1.8)
   pen.set_line_dash(List<F64>())
+}
+
+fn draw_tug(pen: CanvasRenderingContext2D, scene: Scene, tug: Tug) {
+  root = scene.surface.point(
+    scene.blanket.x + F64(blanket_columns) / 2.0,
+    scene.blanket.y + F64(blanket_rows) / 2.0,
+  )
+  hand = scene.surface.at(tug.hand)
+  length = (hand.x - root.x).hypot(hand.y - root.y) * tug.stretch
+  fold = "M0 -90 Q{length / 2.0} -6 {length} 0 Q{length / 2.0} 6 0 90"
+  placed(pen, root.x, root.y, turn: (hand.y - root.y).atan2(hand.x - root.x), () => {
+    shape(pen, fold, patch_colors[0])
+    line(pen, fold, "#b8455c", 5.0)
+  })
 }
 
 // The blanket has one patch, with a flower on it, for each square that it covers.

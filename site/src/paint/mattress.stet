@@ -79,7 +79,7 @@ fn curve(from: Point, middle: Point, to: Point) -> Text {
   "Q{in_path(control)} {in_path(to)}"
 }
 
-pub fn in_path(point: Point) -> Text { "{point.x.to_fixed(1)} {point.y.to_fixed(1)}" }
+fn in_path(point: Point) -> Text { "{point.x.to_fixed(1)} {point.y.to_fixed(1)}" }
 
 // Each square's sag is written in its bottom left corner.
 pub fn draw_sag_numbers(pen: CanvasRenderingContext2D, surface: Surface, bed: Bed, size: F64) {

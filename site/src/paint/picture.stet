@@ -4,6 +4,7 @@ import ./bedding
 import ./frame
 import ./mattress
 import ./sleepers
+import ./you
 import ../scene { Scene }
 import ../surface { picture_height, picture_width }
 
@@ -18,12 +19,15 @@ pub fn draw(pen: CanvasRenderingContext2D, scene: Scene, clock: F64) {
   frame.draw_footboard(pen)
   draw_family(pen, scene, clock)
   draw_numbers(pen, scene)
+  you.draw_you(pen, scene, clock)
 }
 
 fn draw_family(pen: CanvasRenderingContext2D, scene: Scene, clock: F64) {
   surface = scene.surface
   bedding.draw_pillows(pen, scene.bed, surface)
-  for figure in scene.figures { sleepers.draw_body(pen, figure, surface, clock) }
+  (flying, lying) =
+    (scene.figures.filter(it => it.lift > 1.0), scene.figures.filter(it => it.lift <= 1.0))
+  for figure in lying { sleepers.draw_body(pen, figure, surface, clock) }
   bedding.draw_blanket(pen, scene)
 
   // The blanket mustn't hide a pillow, so those under it are drawn again.
@@ -33,9 +37,14 @@ fn draw_family(pen: CanvasRenderingContext2D, scene: Scene, clock: F64) {
   pen.restore()
 
   bedding.draw_your_space(pen, scene.bed, surface)
-  for figure in scene.figures {
+  for figure in lying {
     sleepers.draw_head(pen, figure, surface, clock)
     sleepers.draw_snores(pen, figure, surface, clock)
+  }
+
+  for figure in flying {
+    sleepers.draw_body(pen, figure, surface, clock)
+    sleepers.draw_head(pen, figure, surface, clock)
   }
 }
 
