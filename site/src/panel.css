@@ -61,9 +61,9 @@ h2 {
 
 .buttons button { flex: 1; }
 
-/* There's room for two lines, so that nothing below jumps when the news changes. */
+/* There's room for three lines, so that nothing below jumps when the news changes. */
 .news {
-  min-height: 2.8em;
+  min-height: 4.2em;
   color: var(--gold);
   font-size: 0.9rem;
   line-height: 1.4;

@@ -4,6 +4,7 @@ import ./game { Game }
 import ./grid { Square }
 import ./playback
 import ./replay
+import ./turn { flop_onto }
 import ./words
 
 pub var game = Game(0)
@@ -12,12 +13,36 @@ var history = undo.History<Game>.new()
 // What has just happened, in words.
 pub var news = ""
 
+// The square that's being pointed at.
+pub var aim: Square? = none
+
+// What a flop there would do.
+pub live forecast = if playback.playing is none and @aim is some(square) {
+  flop_onto(@game.bed, square)
+} else {
+  none
+}
+
+pub fn aim_at(square: Square?) { @aim = square }
+
 pub live can_undo = @history.can_undo()
 
 // The panel follows the picture, so that it doesn't give away how a flop ends.
 pub live shown_bed = match playback.playing {
   some(playing) => replay.bed_during(playing.turn, playing.beat)
   none => @game.bed
+}
+
+// A finger can't hover, so its first tap only aims.
+pub fn try_out(square: Square) {
+  playback.skip()
+  if @game.bed.outcome() != :unsettled { return }
+  @aim = square
+  if @game.bed.is_free(square) {
+    @news = "Tap {square.name()} again to flop there."
+  } else {
+    flop(square)
+  }
 }
 
 // A press while the bed is still moving only hurries it along.
@@ -36,6 +61,7 @@ pub fn flop(square: Square) {
   before = @game
   turn = @game.flop(square) else return
   @history.record(before)
+  @aim = none
   @news = words.describe_turn(turn)
   playback.start(turn)
 }
@@ -49,6 +75,7 @@ pub fn start_night(index: Int) {
   playback.skip()
   @game = Game(index)
   @history.clear()
+  @aim = none
   @news = ""
 }
 

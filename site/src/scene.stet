@@ -15,6 +15,8 @@ pub data Figure {
   spin: F64 = 0.0,
 }
 
+pub fn Figure.is_flying(self) -> Bool { @lift > 1.0 }
+
 // Your height goes from 0, on the sheet, to 1, where you're out of sight.
 pub type You = away | flopping(spot: Spot, height: F64) | in_bed(height: F64)
 

@@ -8,6 +8,22 @@ import ./words
 // The one square that Tab stops at. The arrow keys move it.
 var cursor = Square { column: 3, row: 2 }
 
+// A tap notes where the aim was as the finger came down, since the focus moves it before the click.
+type Press = mouse_or_key | tap(aim: Square?)
+
+var press = Press.mouse_or_key
+
+fn finish_press(square: Square, event: PointerEvent) {
+  match @press {
+    :tap(aim) => if aim == square { play.flop(square) } else { play.try_out(square) }
+
+    // A double click is one flop.
+    :mouse_or_key => if event.click_count < 2 { play.flop(square) }
+  }
+
+  @press = :mouse_or_key
+}
+
 fn move_cursor(direction: Direction) {
   @cursor = @cursor.toward(direction) else return
   Window.focus("square-{@cursor.name()}")
@@ -20,6 +36,8 @@ pub view Squares() {
     class="squares"
     role="group"
     aria-label="Squares of the bed"
+    on.pointerdown={@press = if event.touch { :tap(play.aim) } else { :mouse_or_key }}
+    on.pointercancel={@press = :mouse_or_key}
     on.keydown.up.prevent={move_cursor(:up)}
     on.keydown.left.prevent={move_cursor(:left)}
     on.keydown.right.prevent={move_cursor(:right)}
@@ -47,7 +65,13 @@ view SquareButton(square: Square, sheet: Surface) {
     style.width="{100.0 * square_width / picture_width}%"
     style.top="{100.0 * top / picture_height}%"
     style.height="{100.0 * (bottom - top) / picture_height}%"
-    on.focus={@cursor = square}
-    on.click={if event.click_count < 2 { play.flop(square) }}
+    on.focus={
+      @cursor = square
+      play.aim_at(square)
+    }
+    on.blur={if play.aim == square { play.aim_at(none) }}
+    on.pointermove={if not event.touch { play.aim_at(square) }}
+    on.pointerleave={if not event.touch { play.aim_at(none) }}
+    on.click={finish_press(square, event)}
   ></button>
 }

@@ -26,7 +26,8 @@ fn keep_painting(canvas: HTMLCanvasElement) {
   loop {
     now = await Window.next_frame()
     fit_to_screen(canvas)
-    picture.draw(pen, current_scene(), if playback.wants_stillness() { 0.0 } else { now / 1000.0 })
+    clock = if playback.wants_stillness() { 0.0 } else { now / 1000.0 }
+    picture.draw(pen, current_scene(), play.forecast, clock)
   }
 }
 

@@ -1,0 +1,98 @@
+// Shows what a flop would do, before it's made.
+import browser
+import ./mattress { outline }
+import ./pen { disc, ink, line, placed, shape, write }
+import ./sleepers
+import ../bed { blanket_columns, blanket_rows }
+import ../scene { Scene }
+import ../surface { Point, Surface, middle_of }
+import ../turn { Turn }
+
+const bounce_color = "#ff8a5c"
+const roll_color = "#7dffc4"
+
+// The marks that go under the numbers: where you'd land, and where everything would end up.
+pub fn draw_moves(pen: CanvasRenderingContext2D, scene: Scene, turn: Turn) {
+  surface = scene.surface
+  draw_target(pen, surface.at(middle_of(turn.flop)))
+  draw_blanket_ghost(pen, surface, turn)
+  for i, was in turn.before.sleepers {
+    (landed, last) = (turn.stages[0].sleepers[i].square, turn.after().sleepers[i].square)
+    (from, via, to) = (
+      surface.at(middle_of(was.square)),
+      surface.at(middle_of(landed)),
+      surface.at(middle_of(last)),
+    )
+    if last != was.square {
+      pen.global_alpha = 0.7
+      placed(
+        pen,
+        to.x,
+        to.y - 14.0,
+        size: 0.8,
+        () => sleepers.draw_portrait(pen, was.who, :dozing, 0.0),
+      )
+      pen.global_alpha = 1
+    }
+
+    if landed != was.square { draw_arrow(pen, from, via, 30.0, bounce_color) }
+    if last != landed { draw_arrow(pen, via, to, 0.0, roll_color) }
+  }
+}
+
+fn draw_target(pen: CanvasRenderingContext2D, at: Point) {
+  rings =
+    "M-30 0 a30 27 0 1 0 60 0 a30 27 0 1 0 -60 0 M-15 0 a15 13.5 0 1 0 30 0 a15 13.5 0 1 0 -30 0"
+  placed(pen, at.x, at.y, () => {
+    line(pen, rings, ink, 8.0)
+    line(pen, rings, bounce_color, 4.5)
+    disc(pen, 0.0, 0.0, 4.0, bounce_color)
+  })
+}
+
+fn draw_blanket_ghost(pen: CanvasRenderingContext2D, surface: Surface, turn: Turn) {
+  blanket = turn.after().blanket
+  if blanket == turn.before.blanket { return }
+  edge =
+    outline(surface, F64(blanket.column), F64(blanket.row), F64(blanket_columns), F64(blanket_rows))
+  pen.set_line_dash([0.1, 11.0])
+  line(pen, edge, "white", 7.5)
+  line(pen, edge, "#b8455c", 5.0)
+  pen.set_line_dash(List<F64>())
+}
+
+// The arrow stops short of both ends, to keep clear of faces, and bows out by `arch`.
+fn draw_arrow(pen: CanvasRenderingContext2D, from: Point, to: Point, arch: F64, color: Str) {
+  tip = (to.x - from.x).hypot(to.y - from.y) - 26.0
+  bow = if to.x < from.x { arch } else { -arch }
+  shaft = "M28 0 Q{tip / 2.0 + 14.0} {bow} {tip - 6.0} 0"
+  head = "M7 0 L-9 -9 L-9 9 Z"
+  placed(pen, from.x, from.y, turn: (to.y - from.y).atan2(to.x - from.x), () => {
+    line(pen, shaft, ink, 10.0)
+    placed(pen, tip - 6.0, 0.0, turn: (-bow).atan2(tip / 2.0 - 20.0), () => {
+      line(pen, head, ink, 5.0)
+      shape(pen, head, color)
+    })
+
+    line(pen, shaft, color, 5.0)
+  })
+}
+
+// A tag goes beside the number of each sleeper who would be bumped.
+pub fn draw_bumps(pen: CanvasRenderingContext2D, scene: Scene, turn: Turn, size: F64) {
+  for i, figure in scene.figures {
+    now = turn.after().sleepers[i]
+    if now.bumps_left == figure.bumps_left { continue }
+    (text, width, color, text_color) = if now.is_awake() {
+      ("wakes!", 48.0, "#d5293f", "white")
+    } else {
+      ("−1", 12.0, "#ffe3a8", ink)
+    }
+
+    at = sleepers.above(figure, scene.surface)
+    placed(pen, at.x, at.y, size: size, () => {
+      line(pen, "M-26 0 h{-width}", color, 22.0)
+      write(pen, text, -26.0 - width / 2.0, 0.5, 15.0, text_color)
+    })
+  }
+}
