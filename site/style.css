@@ -1,11 +1,13 @@
 @import "stet/look";
 
-@palette { color: #8f84f0 }
+@palette { color: #ffd37a }
 
 :root {
+  color-scheme: dark;
   --radius: 12px;
   --font-heading: "Iowan Old Style", "Palatino Linotype", Palatino, Georgia, serif;
   --night: #17143a;
+  --dusk: #262156;
   --moonlight: #f6efe2;
   --dim: #b9b4de;
   --gold: #ffd37a;
@@ -23,18 +25,40 @@ body {
   padding: 0.75rem 1.5rem;
   color: var(--moonlight);
   background: none;
+
+  /* The look's gray surfaces are tinted to suit the night. */
+  --popover: var(--dusk);
+  --secondary: #423b82;
+  --accent: #524a9c;
+  --muted-foreground: var(--dim);
+}
+
+dialog {
+  max-width: none;
+  background: var(--dusk);
+  color: var(--moonlight);
+}
+
+dialog > header {
+  display: flex;
+  align-items: center;
+  justify-content: space-between;
+}
+
+dialog h2 {
+  margin: 0;
+  font-size: 1.5rem;
 }
 
 .room > header {
   display: flex;
   align-items: center;
-  justify-content: space-between;
-  gap: 0.5rem;
+  gap: 0.25rem;
   min-height: 2.75rem;
 }
 
 h1 {
-  margin: 0;
+  margin: 0 auto 0 0;
   font-size: clamp(1.1rem, 2.6vw, 1.75rem);
   color: var(--gold);
 }

@@ -32,6 +32,10 @@ test "the search finds a win at par, when that's short" {
   }
 }
 
+test "no two nights share a title, which their scores are saved under" {
+  expect Set.of(nights.map(night => night.title)).size == nights.size
+}
+
 test "stars drop after par, and again after two more flops" {
   expect [2, 3, 4, 5, 50].map(flops => nights[2].stars_for(flops)) == [3, 2, 2, 1, 1]
 }

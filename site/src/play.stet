@@ -1,13 +1,18 @@
 // The state of the night that's being played, and what the player can do to it.
+import storage
 import extra/undo
 import ./game { Game }
 import ./grid { Square }
 import ./playback
 import ./replay
+import ./scores { Scores }
 import ./turn { flop_onto }
 import ./words
 
-pub var game = Game(0)
+live saved = storage.slot("mattress-scores", Scores {})
+pub live scores = @saved.value
+
+pub var game = Game(@scores.first_unwon() else 0)
 var history = undo.History<Game>.new()
 
 // What has just happened, in words.
@@ -63,8 +68,11 @@ pub fn flop(square: Square) {
   @history.record(before)
   @aim = none
   @news = words.describe_turn(turn)
+  if @game.bed.outcome() == :settled { save_score(@game.night().title, @game.flops.size) }
   playback.start(turn)
 }
+
+fn save_score(title: Text, flops: Int) { @saved.change(it => it.record(title, flops)) }
 
 pub fn take_back() {
   playback.skip()

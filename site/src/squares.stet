@@ -26,8 +26,10 @@ fn finish_press(square: Square, event: PointerEvent) {
 
 fn move_cursor(direction: Direction) {
   @cursor = @cursor.toward(direction) else return
-  Window.focus("square-{@cursor.name()}")
+  take_focus()
 }
+
+pub fn take_focus() { Window.focus("square-{@cursor.name()}") }
 
 pub view Squares() {
   live sheet = surface_of(play.game.bed)

@@ -31,9 +31,10 @@ fn keep_painting(canvas: HTMLCanvasElement) {
   }
 }
 
-pub view Stage() {
+pub view Stage(children: view()) {
   <div class="stage">
     <canvas role="img" aria-label="The family bed" on.mount={await keep_painting(element)}></canvas>
     <Squares/>
+    children()
   </div>
 }

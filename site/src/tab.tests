@@ -14,8 +14,13 @@ pub fn square(name: Str) -> Text { css("#square-{name}") }
 pub fn flop(tab: BrowserTab, names: Str) {
   for name in names.words() {
     tab.click(square(name))
-    wait(4s)
+    wait(6s)
   }
+}
+
+pub fn choose_night(tab: BrowserTab, number: Int) {
+  tab.click("Nights")
+  tab.click(css("#night-{number}"))
 }
 
 pub fn goals(tab: BrowserTab) -> List<Text> { tab.texts(css(".goals li")) }

@@ -35,3 +35,13 @@ pub fn describe_turn(turn: Turn) -> Text {
 
   if sentences.is_empty() { "Nobody stirred." } else { sentences.join(" ") }
 }
+
+pub table complaint(who: Member) -> Str {
+  :dad     => "“Wha… who… is it the bins?”"
+  :mum     => "“Do you have any idea what time it is?”"
+  :ivy     => "“You are literally ruining my life.”"
+  :biscuit => "He has decided that it's time for a walk."
+  :otis    => "“Is it morning? Can I have a dinosaur fact?”"
+  :pip     => "There's a deep breath, and then the siren."
+  :crumpet => "She will remember this."
+}

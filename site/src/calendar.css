@@ -1,0 +1,50 @@
+.calendar { width: min(54rem, 100vw - 1.5rem); }
+
+.total { color: var(--dim); }
+
+ol {
+  display: grid;
+  grid-template-columns: repeat(7, minmax(0, 1fr));
+  gap: 0.5rem;
+  margin: 0;
+  padding: 0;
+  list-style: none;
+}
+
+@media (max-width: 54rem) {
+  ol { grid-template-columns: repeat(auto-fill, minmax(6.1rem, 1fr)); }
+}
+
+li { margin: 0; }
+
+li button {
+  display: grid;
+  grid-template-rows: auto 1fr auto;
+  justify-items: center;
+  gap: 0.2rem;
+  width: 100%;
+  height: 100%;
+  padding: 0.6rem 0.2rem;
+  border: 2px solid transparent;
+  border-radius: 0.8rem;
+  background: var(--glass);
+  text-align: center;
+}
+
+li button:hover { background: rgb(255 255 255 / 0.16); }
+li button[aria-current="true"] { border-color: var(--gold); }
+
+strong { font-size: 1.5rem; }
+
+.title {
+  font-size: 0.8rem;
+  line-height: 1.2;
+}
+
+.stars {
+  color: #7d76b8;
+  white-space: nowrap;
+}
+
+.earned { color: var(--gold); }
+.earned :global(svg) { fill: currentColor; }

@@ -1,0 +1,43 @@
+.ending {
+  position: absolute;
+  inset: auto 6% 1%;
+  display: flex;
+  align-items: center;
+  justify-content: space-between;
+  gap: 0.75rem;
+  padding: 0.8rem 1.2rem;
+  border: 2px solid var(--gold);
+  border-radius: 1.1rem;
+  background: var(--dusk);
+  box-shadow: 0 0.5rem 2rem rgb(0 0 0 / 0.5);
+}
+
+.lost { border-color: #ff8a96; }
+
+h2 {
+  margin: 0;
+  font-size: clamp(1rem, 2.2vw, 1.4rem);
+}
+
+p {
+  margin: 0;
+  color: var(--dim);
+}
+
+button { flex: none; }
+
+@media (prefers-reduced-motion: no-preference) {
+  .ending { animation: rise 0.35s ease-out; }
+}
+
+@keyframes rise {
+  from { opacity: 0; }
+}
+
+/* On a phone it hangs below the bed, so that it doesn't hide the bottom row. */
+@media (max-width: 40rem) {
+  .ending {
+    inset: 88% 0.6rem auto;
+    padding: 0.6rem 0.8rem;
+  }
+}

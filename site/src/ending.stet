@@ -1,0 +1,78 @@
+// The banner at the foot of the bed, for when a night is won or lost.
+import icons { Icon }
+import ./calendar { Stars }
+import ./nights { nights }
+import ./play
+import ./playback
+import ./squares
+import ./words
+
+pub view Ending(on.show_nights) {
+  if playback.playing is none {
+    match play.game.bed.outcome() {
+      :unsettled => {}
+      :settled => <Won on.show_nights={on.show_nights()}/>
+      :woken => <Lost/>
+    }
+  }
+}
+
+view Won(on.show_nights) {
+  (night, flops) = (play.game.night(), play.game.flops.size)
+
+  <section class="ending" role="alert">
+    <div>
+      <h2>"Good night, everyone " <Stars count={night.stars_for(flops)}/></h2>
+      <p>
+        "Settled in {flops.with_noun("flop", "flops")}. "
+        if flops <= night.par() {
+          "It can't be done in fewer."
+        } else {
+          "It can be done in {night.par()}."
+        }
+      </p>
+    </div>
+    if play.game.index + 1 < nights.size {
+      <button
+        class="primary"
+        autofocus
+        on.click={
+          play.start_night(play.game.index + 1)
+          return_to_bed(event)
+        }
+      >
+        "Next night" <Icon name={icons.arrow_right}/>
+      </button>
+    } else {
+      <button class="primary" autofocus on.click={on.show_nights()}>"See your fortnight"</button>
+    }
+  </section>
+}
+
+view Lost() {
+  woken = play.game.bed.woken()
+
+  <section class="ending lost" role="alert">
+    <div>
+      <h2>"You woke {words.names(woken)}!"</h2>
+      <p>
+        if woken.first() is some(who) { {words.complaint(who)} }
+      </p>
+    </div>
+    <button
+      class="primary"
+      autofocus
+      on.click={
+        play.take_back()
+        return_to_bed(event)
+      }
+    >
+      <Icon name={icons.undo_2}/>"Take it back"
+    </button>
+  </section>
+}
+
+// The banner's button is about to go, so someone who pressed it by key needs the focus elsewhere.
+fn return_to_bed(event: PointerEvent) {
+  if event.click_count == 0 { squares.take_focus() }
+}

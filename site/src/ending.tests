@@ -1,0 +1,91 @@
+import test_tabs { BrowserTab, css, wait }
+import ./nights { nights }
+import ./tab { choose_night, flop, goals, open_game, score, square }
+
+with test_tabs
+
+fn ending(tab: BrowserTab) -> List<Text> { tab.texts(css(".ending h2, .ending p")) }
+
+test "a win at par earns three stars once the bed is still, and leads to the next night" {
+  tab = open_game()
+  tab.click(square("D2"))
+  expect not tab.is_visible(css(".ending"))
+  wait(6s)
+  expect ending(tab) == ["Good night, everyone", "Settled in 1 flop. It can't be done in fewer."]
+  expect tab.name_of(css(".ending .stars")) == "3 of 3 stars"
+  tab.press("enter")
+  expect tab.is_visible("Night 2 of 14")
+    and tab.is_disabled("Undo")
+    and tab.is_focused(square("D2"))
+}
+
+test "a slower win earns fewer stars, and the bed takes no more flops" {
+  tab = open_game()
+  flop(tab, "A5 C3 D2 A5")
+  expect ending(tab) == ["Good night, everyone", "Settled in 3 flops. It can be done in 1."]
+  expect tab.name_of(css(".ending .stars")) == "2 of 3 stars"
+}
+
+test "Mum wakes on her second bump, and that can be taken back" {
+  tab = open_game()
+  choose_night(tab, 2)
+  flop(tab, "G5")
+  expect tab.name_of(square("F5")).contains("Mum with 1 bump left") and ending(tab).is_empty()
+  flop(tab, "G5")
+  expect ending(tab) == ["You woke Mum!", "“Do you have any idea what time it is?”"]
+  expect goals(tab)[2] == "Mum woke up"
+  tab.click("Take it back")
+  expect ending(tab).is_empty() and score(tab) == "1 flop Par 1"
+}
+
+test "the best score is kept, and the page opens at the first night that isn't won" {
+  tab = open_game()
+  flop(tab, "D2")
+  tab.click("Restart")
+  flop(tab, "A5 C3 D2")
+  tab.reload()
+  expect tab.is_visible("Night 2 of 14")
+  tab.click("Nights")
+  expect tab.texts(css(".total")) == ["3 of 42 stars."]
+  expect tab.name_of(css("#night-1 .stars")) == "3 of 3 stars"
+  expect tab.name_of(css("#night-2 .stars")) == "0 of 3 stars"
+}
+
+test "two tabs that win different nights both keep their stars" {
+  (first, second) = (open_game(), open_game())
+  choose_night(second, 2)
+  first.click(square("D2"))
+  second.click(square("A2"))
+  first.click("Nights")
+  expect first.texts(css(".total")) == ["6 of 42 stars."]
+}
+
+test "saved scores that can't be read don't stop the game" {
+  tab = open_game()
+  tab.store(:local, "mattress-scores", "not scores")
+  tab.reload()
+  expect tab.is_visible("Night 1 of 14")
+}
+
+test "choosing the night that's being played keeps its flops, and another starts afresh" {
+  tab = open_game()
+  flop(tab, "A5")
+  choose_night(tab, 1)
+  expect score(tab) == "1 flop Par 1"
+  choose_night(tab, 4)
+  expect score(tab) == "0 flops Par 2" and goals(tab)[1] == "Otis in your space"
+}
+
+test "the whole fortnight can be played through" {
+  set_time_limit(120s)
+  tab = open_game()
+  tab.set_reduced_motion(true)
+  for index, night in nights {
+    if index > 0 { tab.click("Next night") }
+    for name in night.solution.words() { tab.click(square(name)) }
+  }
+
+  tab.click("See your fortnight")
+  expect tab.texts(css(".total"))
+    == ["42 of 42 stars. You've slept through every night. Time to buy a bigger bed."]
+}
