@@ -1,5 +1,5 @@
-import test_tabs { BrowserTab, becomes_true, wait }
-import ./tab { flop, goals, news, open_game, painted, score, square }
+import test_tabs { BrowserTab, TestColor, becomes_true, wait }
+import ./tab { choose_night, flop, goals, news, open_game, painted, score, square }
 
 with test_tabs
 
@@ -97,4 +97,27 @@ test "Undo in the middle of a flop stops it for good" {
   wait(1s)
   tab.click("Undo")
   always(() => goals(tab)[0] == "3 of 7 heads on pillows", () => wait(3s))
+}
+
+test "a hint puts a star on the square that it names, until the next flop" {
+  tab = open_game()
+  choose_night(tab, 3)
+  tab.click("Hint")
+  wait(1s)
+  expect news(tab) == "Flop on the star, at A3. You can be in bed in 2 flops."
+  expect painted(tab, 97.0, 370.0) == TestColor { r: 255, g: 201, b: 60, a: 255 }
+  flop(tab, "A3")
+  expect painted(tab, 97.0, 370.0).r < 230
+  tab.click("Hint")
+  expect news(tab) == "Flop on the star, at E2. That will do it."
+  flop(tab, "E2")
+  expect tab.is_disabled("Hint")
+}
+
+test "a hint says how far to go back from a dead end" {
+  tab = open_game()
+  choose_night(tab, 2)
+  flop(tab, "G5 G5")
+  tab.click("Hint")
+  expect news(tab) == "There's no quick way from here. Undo 2 flops, and ask again."
 }

@@ -29,6 +29,10 @@ pub view Controls() {
       <button disabled={not play.can_undo} on.click={play.restart()}>
         <Icon name={icons.rotate_ccw}/>"Restart"
       </button>
+      <button disabled={not play.can_hint} on.click={play.give_hint()}>
+        <Icon name={icons.lightbulb}/>
+        "Hint"
+      </button>
     </div>
     <p class="news" role="status">{play.news}</p>
   </section>

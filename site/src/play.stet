@@ -3,6 +3,7 @@ import storage
 import extra/undo
 import ./game { Game }
 import ./grid { Square }
+import ./hints
 import ./playback
 import ./replay
 import ./scores { Scores }
@@ -30,6 +31,10 @@ pub live forecast = if playback.playing is none and @aim is some(square) {
 
 pub fn aim_at(square: Square?) { @aim = square }
 
+// The square that the latest hint suggested, until the bed changes.
+pub var hinted: Square? = none
+
+pub live can_hint = @game.bed.outcome() != :settled
 pub live can_undo = @history.can_undo()
 
 // The panel follows the picture, so that it doesn't give away how a flop ends.
@@ -66,6 +71,7 @@ pub fn flop(square: Square) {
   before = @game
   turn = @game.flop(square) else return
   @history.record(before)
+  @hinted = none
   @aim = none
   @news = words.describe_turn(turn)
   if @game.bed.outcome() == :settled { save_score(@game.night().title, @game.flops.size) }
@@ -75,14 +81,25 @@ pub fn flop(square: Square) {
 fn save_score(title: Text, flops: Int) { @saved.change(it => it.record(title, flops)) }
 
 pub fn take_back() {
+  if not @history.undo(edit @game) { return }
   playback.skip()
-  if @history.undo(edit @game) { @news = "That flop never happened." }
+  @hinted = none
+  @news = "That flop never happened."
+}
+
+pub fn give_hint() {
+  if not @can_hint { return }
+  playback.skip()
+  hint = hints.hint_for(@game)
+  @hinted = if hint is :flop(square, _) { square } else { none }
+  @news = words.describe_hint(hint)
 }
 
 pub fn start_night(index: Int) {
   playback.skip()
   @game = Game(index)
   @history.clear()
+  @hinted = none
   @aim = none
   @news = ""
 }

@@ -10,14 +10,14 @@ pub fn shortest_route(start: Bed, most_flops: Int) -> List<Square>? {
   squares = grid.all_squares()
   var attempts: List<Attempt> = [Attempt { bed: start, route: [] }]
   var seen = Set.of([(start.sleepers, start.blanket)])
-  for _ in 0..most_flops {
+  for flops in 1..=most_flops {
     var longer = List<Attempt>()
     for attempt in attempts {
       for square in squares {
         turn = flop_onto(attempt.bed, square) else continue
         bed = turn.after()
         if bed.outcome() == :settled { return attempt.route + [square] }
-        if seen.add((bed.sleepers, bed.blanket)) {
+        if flops < most_flops and seen.put((bed.sleepers, bed.blanket)) {
           longer.push(Attempt { bed, route: attempt.route + [square] })
         }
       }

@@ -27,7 +27,7 @@ fn keep_painting(canvas: HTMLCanvasElement) {
     now = await Window.next_frame()
     fit_to_screen(canvas)
     clock = if playback.wants_stillness() { 0.0 } else { now / 1000.0 }
-    picture.draw(pen, current_scene(), play.forecast, clock)
+    picture.draw(pen, current_scene(), play.forecast, play.hinted, clock)
   }
 }
 

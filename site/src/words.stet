@@ -2,6 +2,7 @@
 import ./bed { Bed }
 import ./family { Member }
 import ./grid { Square }
+import ./hints { Hint }
 import ./turn { Turn }
 
 // As in "Dad, Ivy and Pip".
@@ -34,6 +35,14 @@ pub fn describe_turn(turn: Turn) -> Text {
   }
 
   if sentences.is_empty() { "Nobody stirred." } else { sentences.join(" ") }
+}
+
+pub fn describe_hint(hint: Hint) -> Text {
+  match hint {
+    :flop(square, 1) => "Flop on the star, at {square.name()}. That will do it."
+    :flop(square, flops) => "Flop on the star, at {square.name()}. You can be in bed in {flops} flops."
+    :go_back(flops) => "There's no quick way from here. Undo {flops.with_noun("flop", "flops")}, and ask again."
+  }
 }
 
 pub table complaint(who: Member) -> Str {

@@ -1,9 +1,10 @@
 // Shows what a flop would do, before it's made.
 import browser
 import ./mattress { outline }
-import ./pen { disc, ink, line, placed, shape, write }
+import ./pen { disc, glow, ink, line, placed, shape, write }
 import ./sleepers
 import ../bed { blanket_columns, blanket_rows }
+import ../grid { Square }
 import ../scene { Scene }
 import ../surface { Point, Surface, middle_of }
 import ../turn { Turn }
@@ -47,6 +48,16 @@ fn draw_target(pen: CanvasRenderingContext2D, at: Point) {
     line(pen, rings, ink, 8.0)
     line(pen, rings, bounce_color, 4.5)
     disc(pen, 0.0, 0.0, 4.0, bounce_color)
+  })
+}
+
+pub fn draw_hint(pen: CanvasRenderingContext2D, surface: Surface, square: Square, clock: F64) {
+  star = "M0 -24 L7 -9 L23 -7 L11 4 L14 20 L0 12 L-14 20 L-11 4 L-23 -7 L-7 -9 Z"
+  at = surface.at(middle_of(square))
+  glow(pen, at.x, at.y, 52.0, "255 220 120", 0.8)
+  placed(pen, at.x, at.y, size: 1.0 + 0.1 * (clock * 4.0).sin(), () => {
+    line(pen, star, ink, 6.0)
+    shape(pen, star, "#ffc93c")
   })
 }
 

@@ -6,13 +6,14 @@ import ./frame
 import ./mattress
 import ./sleepers
 import ./you
+import ../grid { Square }
 import ../scene { Figure, Scene }
 import ../surface { picture_height, picture_width }
 import ../turn { Turn }
 
 // `aimed` is the flop that's being considered. `clock` is in seconds, and drives the breathing and
 // the lights.
-pub fn draw(pen: CanvasRenderingContext2D, scene: Scene, aimed: Turn?, clock: F64) {
+pub fn draw(pen: CanvasRenderingContext2D, scene: Scene, aimed: Turn?, hinted: Square?, clock: F64) {
   scale = F64(pen.canvas.width) / picture_width
   pen.set_transform(scale, 0, 0, scale, 0, 0)
   pen.clear_rect(0, 0, picture_width, picture_height)
@@ -25,6 +26,7 @@ pub fn draw(pen: CanvasRenderingContext2D, scene: Scene, aimed: Turn?, clock: F6
   frame.draw_footboard(pen)
   draw_bedclothes(pen, scene, scene.figures.filter(it => not it.is_flying()), clock)
   if aimed is some(turn) { forecast.draw_moves(pen, scene, turn) }
+  if hinted is some(square) { forecast.draw_hint(pen, surface, square, clock) }
   mattress.draw_sag_numbers(pen, surface, scene.bed, 17.0 * size)
   for figure in scene.figures.filter(it => it.is_flying()) {
     sleepers.draw_body(pen, figure, surface, clock)
