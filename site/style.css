@@ -30,6 +30,7 @@ body {
   --popover: var(--dusk);
   --secondary: #423b82;
   --accent: #524a9c;
+  --border: #453f82;
   --muted-foreground: var(--dim);
 }
 

@@ -1,25 +1,52 @@
 import icons { Icon }
+import widgets/shortcuts
 import ./calendar { Calendar }
+import ./commands { Order, commands }
 import ./ending { Ending }
+import ./help { Help }
 import ./panel { Briefing, Controls }
+import ./play
+import ./roster { Roster }
 import ./stage { Stage }
 
-var shows_nights = false
+type Sheet = nights | help
+
+var sheet: Sheet? = none
+var keys = shortcuts.Listener()
+
+fn obey(order: Order) {
+  match order {
+    :undo => play.take_back()
+    :restart => play.restart()
+    :hint => play.give_hint()
+    :nights => @sheet = :nights
+    :help => @sheet = :help
+  }
+}
 
 view Page() {
-  <div class="room dark">
+  <div
+    class="room dark"
+    on.keydown={if @keys.press(event, commands) is some(order) { obey(order) }}
+  >
     <header>
       <h1>"Everyone on One Mattress"</h1>
-      <button class="ghost" aria-label="Nights" on.click={@shows_nights = true}>
+      <button class="ghost" aria-label="Nights" on.click={obey(:nights)}>
         <Icon name={icons.calendar_days}/>
         <span class="wide-only">"Nights"</span>
+      </button>
+      <button class="ghost" aria-label="How to play" on.click={obey(:help)}>
+        <Icon name={icons.circle_question_mark}/>
+        <span class="wide-only">"How to play"</span>
       </button>
     </header>
     <main>
       <Briefing/>
-      <Stage><Ending on.show_nights={@shows_nights = true}/></Stage>
+      <Stage><Ending on.show_nights={obey(:nights)}/></Stage>
       <Controls/>
+      <Roster/>
     </main>
-    if @shows_nights { <Calendar on.close={@shows_nights = false}/> }
+    if @sheet == :nights { <Calendar on.close={@sheet = none}/> }
+    if @sheet == :help { <Help on.close={@sheet = none}/> }
   </div>
 }

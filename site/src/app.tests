@@ -1,4 +1,4 @@
-import test_tabs { BrowserTab, TestColor, becomes_true, wait }
+import test_tabs { BrowserTab, TestColor, becomes_true, css, wait }
 import ./tab { choose_night, flop, goals, news, open_game, painted, score, square }
 
 with test_tabs
@@ -120,4 +120,37 @@ test "a hint says how far to go back from a dead end" {
   flop(tab, "G5 G5")
   tab.click("Hint")
   expect news(tab) == "There's no quick way from here. Undo 2 flops, and ask again."
+}
+
+test "the family is listed in the order that they roll, and pointing at one picks them out" {
+  tab = open_game()
+  expect tab.texts(css("li .facts")) == [
+    "weighs 7, no bounce", "weighs 6, no bounce", "weighs 5, bounces 1", "weighs 4, bounces 1",
+    "weighs 3, bounces 1", "weighs 2, bounces 2", "weighs 1, bounces 2",
+  ]
+  tab.hover(square("C2"))
+  expect tab.texts(css(".pointed strong")) == ["Biscuit"]
+}
+
+test "the shortcuts do what the help says, and rest while it's open" {
+  tab = open_game()
+  flop(tab, "A5 A5 A5")
+  tab.press("?")
+  expect tab.is_visible("Restart the night")
+  tab.press("r")
+  tab.press("escape")
+  tab.press("u")
+  expect score(tab) == "2 flops Par 1"
+  tab.press("r")
+  tab.press("h")
+  expect news(tab) == "Flop on the star, at D2. That will do it."
+  tab.press("n")
+  expect tab.is_visible("Your fortnight")
+}
+
+test "the page fits a phone" {
+  tab = open_game()
+  tab.resize(360, 740)
+  expect not tab.overflows_horizontally(css("html"))
+  expect tab.bounding_box(square("A5")).width >= 44.0
 }

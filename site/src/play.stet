@@ -10,6 +10,8 @@ import ./scores { Scores }
 import ./turn { flop_onto }
 import ./words
 
+const invitation = "Pick an empty square to flop on. Get every head onto a pillow, and keep the gold squares for yourself."
+
 live saved = storage.slot("mattress-scores", Scores {})
 pub live scores = @saved.value
 
@@ -17,7 +19,7 @@ pub var game = Game(@scores.first_unwon() else 0)
 var history = undo.History<Game>.new()
 
 // What has just happened, in words.
-pub var news = ""
+pub var news = invitation
 
 // The square that's being pointed at.
 pub var aim: Square? = none
@@ -101,7 +103,7 @@ pub fn start_night(index: Int) {
   @history.clear()
   @hinted = none
   @aim = none
-  @news = ""
+  @news = invitation
 }
 
 pub fn restart() { start_night(@game.index) }

@@ -1,0 +1,47 @@
+import icons { Icon }
+import widgets/dialog
+import widgets/shortcuts
+import ./commands { commands }
+
+pub view Help(on.close) {
+  <dialog.Dialog class="help" aria-label="How to play" on.close={on.close()}>
+    <header>
+      <h2>"How to play"</h2>
+      <button class="ghost icon" aria-label="Close" on.click={on.close()}><Icon name={icons.x}/></button>
+    </header>
+    <p>
+      "Get every head onto a pillow and keep the two gold squares clear for yourself, in few flops "
+      "and without waking anyone. Point at an empty square to see what a flop would do, and click "
+      "to make it. On a touch screen, tap once to look and again to flop."
+    </p>
+    <div class="rules">
+      <Rule title="1. You flop">
+        "Everyone in the eight squares around you is bumped, and the light ones bounce straight "
+        "away. If they fly into someone, they stop, and that sleeper is bumped too."
+      </Rule>
+      <Rule title="2. They roll">
+        "Heaviest first, each sleeper rolls once to the deepest free square beside them, if it's "
+        "deeper than their own. Ties go up, then left, right and down. A pillow holds them still."
+      </Rule>
+      <Rule title="The sag">
+        "A sleeper sags their own square by three times their weight, squares one step away by "
+        "twice, and two steps away by once. A square's number adds up everyone."
+      </Rule>
+      <Rule title="Bumps and the blanket">
+        "The number above a sleeper is how many more bumps will wake them. Nobody under the "
+        "blanket feels one, but every roll drags the blanket a square the same way."
+      </Rule>
+    </div>
+    <div class="keys wide-only">
+      <Rule title="Keys">"Tab to the bed, aim with the arrow keys, and flop with Enter."</Rule>
+      <shortcuts.Sheet commands={commands}/>
+    </div>
+  </dialog.Dialog>
+}
+
+view Rule(title: Str, children: view()) {
+  <section>
+    <h3>{title}</h3>
+    <p>children()</p>
+  </section>
+}
