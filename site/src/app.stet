@@ -7,6 +7,7 @@ import ./help { Help }
 import ./panel { Briefing, Controls }
 import ./play
 import ./roster { Roster }
+import ./sound
 import ./stage { Stage }
 
 type Sheet = nights | help
@@ -20,6 +21,7 @@ fn obey(order: Order) {
     :restart => play.restart()
     :hint => play.give_hint()
     :nights => @sheet = :nights
+    :sound => sound.toggle()
     :help => @sheet = :help
   }
 }
@@ -34,6 +36,10 @@ view Page() {
       <button class="ghost" aria-label="Nights" on.click={obey(:nights)}>
         <Icon name={icons.calendar_days}/>
         <span class="wide-only">"Nights"</span>
+      </button>
+      <button class="ghost" aria-label="Sound" aria-pressed={sound.is_on} on.click={obey(:sound)}>
+        <Icon name={if sound.is_on { icons.volume_2 } else { icons.volume_x }}/>
+        <span class="wide-only">"Sound"</span>
       </button>
       <button class="ghost" aria-label="How to play" on.click={obey(:help)}>
         <Icon name={icons.circle_question_mark}/>

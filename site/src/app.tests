@@ -154,3 +154,13 @@ test "the page fits a phone" {
   expect not tab.overflows_horizontally(css("html"))
   expect tab.bounding_box(square("A5")).width >= 44.0
 }
+
+test "turning the sound off lasts, and the game plays without it" {
+  tab = open_game()
+  expect tab.attribute("Sound", "aria-pressed") == "true"
+  tab.click("Sound")
+  tab.reload()
+  expect tab.attribute("Sound", "aria-pressed") == "false"
+  tab.click(square("D2"))
+  expect becomes_true(6s, () => tab.is_visible(css(".ending")))
+}

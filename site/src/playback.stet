@@ -1,5 +1,6 @@
 // Plays the latest turn, a beat at a time.
 import ./replay { Beat, beats_of }
+import ./sound
 import ./turn { Turn }
 
 pub data Playing { turn: Turn, beat: Beat }
@@ -14,10 +15,15 @@ pub fn wants_stillness() -> Bool { Window.matches_media("(prefers-reduced-motion
 pub action start(turn: Turn) {
   restart if running
 
-  if wants_stillness() { return }
+  if wants_stillness() {
+    sound.play_beat(turn, if turn.after().outcome() == :settled { :climb_in } else { :bounce })
+    return
+  }
+
   for beat in beats_of(turn) {
     @playing = Playing { turn, beat }
     @share = 0.0
+    sound.play_beat(turn, beat)
     await pass_time(beat.seconds)
   }
 

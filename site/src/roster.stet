@@ -6,12 +6,18 @@ import ./play
 
 pub view Roster() {
   pointed_at = play.aim.map(square => play.shown_bed.sleeper_at(square)?.who) else none
+
   <section aria-label="The family">
     <h3>"Heaviest rolls first"</h3>
     <ol>
       for who in Member.all {
         <li class.pointed={pointed_at == who}>
-          <canvas width="160" height="160" aria-hidden="true" on.mount={paint(element, who)}></canvas>
+          <canvas
+            width="160"
+            height="160"
+            aria-hidden="true"
+            on.mount={paint(element, who)}
+          ></canvas>
           <span class="name"><strong>{who.label}</strong> " " <small>{who.role}</small></span>
           " "
           <span class="facts">"weighs {who.weight}, {bounciness(who)}"</span>

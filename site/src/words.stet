@@ -40,8 +40,10 @@ pub fn describe_turn(turn: Turn) -> Text {
 pub fn describe_hint(hint: Hint) -> Text {
   match hint {
     :flop(square, 1) => "Flop on the star, at {square.name()}. That will do it."
-    :flop(square, flops) => "Flop on the star, at {square.name()}. You can be in bed in {flops} flops."
-    :go_back(flops) => "There's no quick way from here. Undo {flops.with_noun("flop", "flops")}, and ask again."
+    :flop(square, flops) =>
+      "Flop on the star, at {square.name()}. You can be in bed in {flops} flops."
+    :go_back(flops) =>
+      "There's no quick way from here. Undo {flops.with_noun("flop", "flops")}, and ask again."
   }
 }
 

@@ -13,7 +13,13 @@ import ../turn { Turn }
 
 // `aimed` is the flop that's being considered. `clock` is in seconds, and drives the breathing and
 // the lights.
-pub fn draw(pen: CanvasRenderingContext2D, scene: Scene, aimed: Turn?, hinted: Square?, clock: F64) {
+pub fn draw(
+  pen: CanvasRenderingContext2D,
+  scene: Scene,
+  aimed: Turn?,
+  hinted: Square?,
+  clock: F64,
+) {
   scale = F64(pen.canvas.width) / picture_width
   pen.set_transform(scale, 0, 0, scale, 0, 0)
   pen.clear_rect(0, 0, picture_width, picture_height)
