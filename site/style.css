@@ -20,7 +20,7 @@ body {
 }
 
 .room {
-  max-width: 84rem;
+  max-width: 96rem;
   margin-inline: auto;
   padding: 0.75rem 1.5rem;
   color: var(--moonlight);
@@ -58,6 +58,11 @@ dialog h2 {
   min-height: 2.75rem;
 }
 
+.room > header button[aria-pressed="true"]:not(:hover) {
+  background: none;
+  color: inherit;
+}
+
 h1 {
   margin: 0 auto 0 0;
   font-size: clamp(1.1rem, 2.6vw, 1.75rem);
@@ -79,10 +84,13 @@ h1 {
 
 .stage {
   grid-area: stage;
-  position: relative;
+  position: sticky;
+  top: 0;
 }
 
-.stage > canvas {
+.picture { position: relative; }
+
+.picture canvas {
   display: block;
   width: 100%;
   aspect-ratio: 800 / 730;
@@ -90,11 +98,16 @@ h1 {
 
 @media (max-width: 56rem) and (orientation: portrait), (max-width: 40rem) {
   .room { padding-inline: 0.75rem; }
+  .room > header button { padding-inline: 0.5rem; }
 
   .room > main {
     grid-template: "briefing" "stage" "controls" "family" / minmax(0, 42rem);
     gap: 0.6rem;
   }
 
-  .stage { margin-inline: -0.6rem; }
+
+  .stage {
+    position: relative;
+    margin-inline: -0.6rem;
+  }
 }

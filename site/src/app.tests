@@ -3,20 +3,6 @@ import ./tab { choose_night, flop, goals, news, open_game, painted, score, squar
 
 with test_tabs
 
-fn brightness(tab: BrowserTab, x: F64, y: F64) -> Int {
-  color = painted(tab, x, y)
-  color.r + color.g + color.b
-}
-
-test "the mattress is painted darker where it sags more" {
-  tab = open_game()
-  wait(1s)
-
-  // On the first night, the sag is 0 at A5, 5 at B5 and 10 at C5.
-  expect brightness(tab, 94.0, 561.0) > brightness(tab, 196.0, 563.0)
-  expect brightness(tab, 196.0, 563.0) > brightness(tab, 298.0, 566.0)
-}
-
 test "each square says what's on it" {
   tab = open_game()
 

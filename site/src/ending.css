@@ -37,7 +37,9 @@ button { flex: none; }
 /* On a phone it hangs below the bed, so that it doesn't hide the bottom row. */
 @media (max-width: 40rem) {
   .ending {
-    inset: 88% 0.6rem auto;
+    position: relative;
+    inset: auto;
+    margin: -11% 0.6rem 0;
     padding: 0.6rem 0.8rem;
   }
 }

@@ -12,7 +12,7 @@ pub view Help(on.close) {
       </button>
     </header>
     <p>
-      "Get every head onto a pillow and keep the two gold squares clear for yourself, in few flops "
+      "Get every head onto a pillow and keep the two squares marked YOU clear, in few flops "
       "and without waking anyone. Point at an empty square to see what a flop would do, and click "
       "to make it. On a touch screen, tap once to look and again to flop."
     </p>

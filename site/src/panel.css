@@ -68,3 +68,15 @@ h2 {
   font-size: 0.9rem;
   line-height: 1.4;
 }
+
+@media (min-width: 56rem) {
+  .briefing { padding-top: 0.6rem; }
+}
+
+/* On a phone, what you need between flops comes straight after the bed. */
+@media (max-width: 40rem) {
+  h2 { font-size: 1.4rem; }
+  .briefing p:last-child { font-size: 0.9rem; }
+  .buttons, .news { order: -1; }
+  .news { min-height: 2.8em; }
+}

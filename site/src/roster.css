@@ -26,8 +26,8 @@ li {
 .pointed { background: var(--secondary); }
 
 canvas {
-  width: 2.15rem;
-  height: 2.15rem;
+  width: 2rem;
+  height: 2rem;
   border-radius: 50%;
   background: #cfd6f2;
 }

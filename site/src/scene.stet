@@ -33,6 +33,11 @@ pub data Scene {
   tug: Tug? = none,
 }
 
+// The lights go down as you climb in, from 0 to 1.
+pub fn Scene.darkness(self) -> F64 {
+  if @you is :in_bed(height) { 1.0 - height } else { 0.0 }
+}
+
 pub fn still(bed: Bed) -> Scene {
   Scene {
     bed,
@@ -46,7 +51,7 @@ pub fn still(bed: Bed) -> Scene {
 fn figure_of(sleeper: Sleeper, bed: Bed) -> Figure {
   mood: Mood = match sleeper.bumps_left {
     0 => :awake
-    1 => :stirring
+    1 if bed.outcome() != :settled => :stirring
     else => if bed.has_pillow(sleeper.square) { :cozy } else { :dozing }
   }
 

@@ -33,8 +33,14 @@ fn keep_painting(canvas: HTMLCanvasElement) {
 
 pub view Stage(children: view()) {
   <div class="stage">
-    <canvas role="img" aria-label="The family bed" on.mount={await keep_painting(element)}></canvas>
-    <Squares/>
+    <div class="picture">
+      <canvas
+        role="img"
+        aria-label="The family bed"
+        on.mount={await keep_painting(element)}
+      ></canvas>
+      <Squares/>
+    </div>
     children()
   </div>
 }

@@ -31,7 +31,7 @@ pub fn news(tab: BrowserTab) -> Text { tab.texts(css(".news")).join("") }
 
 // The canvas's color at a point of the 800-wide picture.
 pub fn painted(tab: BrowserTab, x: F64, y: F64) -> TestColor {
-  canvas = css(".stage > canvas")
+  canvas = css(".picture canvas")
   scale = tab.bounding_box(canvas).width / 800.0
   tab.color_at(canvas, x * scale, y * scale)
 }

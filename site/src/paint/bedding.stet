@@ -8,7 +8,7 @@ import ../scene { Scene, Tug }
 import ../surface { Surface, middle_of }
 
 const pillow = "M-44 -27 Q0 -35 44 -27 Q39 0 44 26 Q0 33 -44 26 Q-39 0 -44 -27 Z"
-const patch_colors = ["#ee9580", "#f3c977", "#9cc9a6"]
+const patch_colors = ["#ee9580", "#f0c4d6", "#9cc9a6"]
 
 pub fn draw_pillows(pen: CanvasRenderingContext2D, bed: Bed, surface: Surface) {
   for square in bed.pillows {

@@ -44,6 +44,24 @@ fn draw_fairy_lights(pen: CanvasRenderingContext2D, clock: F64) {
   }
 }
 
+// Leaves only the fairy lights, and the moonlight that falls through a window of four panes.
+pub fn dim_the_room(pen: CanvasRenderingContext2D, darkness: F64, clock: F64) {
+  pen.save()
+  pen.global_alpha = darkness
+  pen.global_composite_operation = :source_atop
+  shade = pen.create_radial_gradient(400, 120, 150, 400, 120, 620)
+  shade.add_color_stop(0, "rgb(40 20 90 / 0.08)")
+  shade.add_color_stop(1, "rgb(16 14 96 / 0.62)")
+  pen.fill_style = shade
+  pen.fill_rect(0, 0, 800, 730)
+  for (x, y) in [(400.0, 340.0), (540.0, 340.0), (340.0, 476.0), (480.0, 476.0)] {
+    shape(pen, "M{x} {y} h126 l-54 122 h-126 Z", "rgb(225 235 255 / 0.2)")
+  }
+
+  draw_fairy_lights(pen, clock)
+  pen.restore()
+}
+
 pub fn draw_footboard(pen: CanvasRenderingContext2D) {
   oval(pen, 400.0, 700.0, 398.0, 26.0, "rgb(8 6 26 / 0.45)")
   shape(pen, "M28 652 Q400 672 772 652 V690 H28 Z", wood)

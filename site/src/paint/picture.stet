@@ -33,15 +33,26 @@ pub fn draw(
   draw_bedclothes(pen, scene, scene.figures.filter(it => not it.is_flying()), clock)
   if aimed is some(turn) { forecast.draw_moves(pen, scene, turn) }
   if hinted is some(square) { forecast.draw_hint(pen, surface, square, clock) }
-  mattress.draw_sag_numbers(pen, surface, scene.bed, 17.0 * size)
+  faded(pen, scene, () => mattress.draw_sag_numbers(pen, surface, scene.bed, 17.0 * size))
   for figure in scene.figures.filter(it => it.is_flying()) {
     sleepers.draw_body(pen, figure, surface, clock)
     sleepers.draw_head(pen, figure, surface, clock)
   }
 
   you.draw_you(pen, scene, clock)
-  for figure in scene.figures { sleepers.draw_bumps_left(pen, figure, surface, size) }
+  faded(pen, scene, () => {
+    for figure in scene.figures { sleepers.draw_bumps_left(pen, figure, surface, size) }
+  })
+
   if aimed is some(turn) { forecast.draw_bumps(pen, scene, turn, size) }
+  if scene.darkness() > 0.0 { frame.dim_the_room(pen, scene.darkness(), clock) }
+}
+
+// The markings aren't needed once the night is won, so they fade with the light.
+fn faded(pen: CanvasRenderingContext2D, scene: Scene, draw_markings: fn()) {
+  pen.global_alpha = 1.0 - scene.darkness()
+  draw_markings()
+  pen.global_alpha = 1
 }
 
 // Draws the pillows and the blanket, with those who are lying among them.
@@ -58,7 +69,7 @@ fn draw_bedclothes(pen: CanvasRenderingContext2D, scene: Scene, lying: [Figure],
   bedding.draw_pillows(pen, scene.bed, surface)
   pen.restore()
 
-  bedding.draw_your_space(pen, scene.bed, surface)
+  faded(pen, scene, () => bedding.draw_your_space(pen, scene.bed, surface))
   for figure in lying {
     sleepers.draw_head(pen, figure, surface, clock)
     sleepers.draw_snores(pen, figure, surface, clock)

@@ -46,7 +46,25 @@ pub fn draw_body(pen: CanvasRenderingContext2D, figure: Figure, surface: Surface
 
 pub fn draw_head(pen: CanvasRenderingContext2D, figure: Figure, surface: Surface, clock: F64) {
   breath = breath_of(figure.who, clock)
-  posed(pen, figure, surface, () => draw_portrait(pen, figure.who, figure.mood, breath))
+  posed(pen, figure, surface, () => {
+    if figure.mood == :awake { draw_alarm(pen, clock) }
+    draw_portrait(pen, figure.who, figure.mood, breath)
+  })
+}
+
+// Rays burst from the head of whoever has woken.
+fn draw_alarm(pen: CanvasRenderingContext2D, clock: F64) {
+  glow(pen, 0.0, 0.0, 70.0, "255 70 90", 0.7)
+  for ray in -3..=3 {
+    length = 12.0 + 3.0 * (clock * 9.0 + F64(ray) * 2.0).sin()
+    placed(
+      pen,
+      0.0,
+      0.0,
+      turn: F64(ray) * 0.55,
+      () => line(pen, "M0 -39 v{-length}", "#ffe14d", 4.0),
+    )
+  }
 }
 
 pub fn draw_portrait(pen: CanvasRenderingContext2D, who: Member, mood: Mood, breath: F64) {
