@@ -150,3 +150,10 @@ test "turning the sound off lasts, and the game plays without it" {
   tab.click(square("D2"))
   expect becomes_true(6s, () => tab.is_visible(css(".ending")))
 }
+
+test "random clicks, keys and reloads never break the page" {
+  set_time_limit(120s)
+  tab = open_game()
+  tab.run_random_steps(60)
+  expect tab.texts(css("h1")) == ["Everyone on One Mattress"]
+}

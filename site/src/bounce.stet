@@ -18,6 +18,15 @@ pub fn flight_of(sleeper: Sleeper, bed: Bed, flop: Square) -> Flight {
     is_beyond(result.to, sleeper.square, flop, squares)
   }
 
+  // A flight is only cut short by the edge or by a sleeper, and it's that sleeper who is hit.
+  spec is_whole = is_beyond(result.to, sleeper.square, flop, sleeper.who.bounce)
+  claim every next: Square {
+    is_next = next.column - result.to.column == sleeper.square.column - flop.column
+      and next.row - result.to.row == sleeper.square.row - flop.row
+    is_in_the_way = sleeper.square.touches(flop) and not is_whole and is_next
+    (result.hits == next) == is_in_the_way and (not is_in_the_way or not bed.is_free(next))
+  }
+
   var to = sleeper.square
   if not to.touches(flop) { return Flight { to } }
   (dx, dy) = (to.column - flop.column, to.row - flop.row)

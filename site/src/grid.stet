@@ -28,6 +28,9 @@ pub fn Square.toward(self, direction: Direction) -> Square? { @shifted(direction
 
 // How many rolls it would take to get there. Neighbors are one step apart.
 pub fn Square.steps_to(self, other: Square) -> Int {
+  claim (result == 0) == (self == other)
+  claim (result == 1) == any way: Direction { @toward(way) == other }
+
   (@column - other.column).abs() + (@row - other.row).abs()
 }
 

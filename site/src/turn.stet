@@ -82,6 +82,17 @@ pub fn flop_onto(bed: Bed, flop: Square) -> Turn? {
   Turn { before: bed, flop, stages }
 }
 
+// A flop across the bed from someone can't wake them, whatever it sets off.
+pub proof fn distant_sleepers_are_safe(bed: Bed, flop: Square) {
+  claim if flop_onto(bed, flop) is some(turn) {
+    every i, was in bed.sleepers {
+      is_distant =
+        (was.square.column - flop.column).abs() > 3 or (was.square.row - flop.row).abs() > 3
+      if is_distant { turn.after().sleepers[i].bumps_left == was.bumps_left }
+    }
+  }
+}
+
 // The harm that a player would never forgive: someone wakes although their number was above one,
 // or although they were tucked in.
 pub proof fn nobody_wakes_early(bed: Bed, flop: Square) {

@@ -1,0 +1,85 @@
+// A second, plain version of the rules, written from the page's help and sharing none of the game's
+// code. It moves people one at a time, on bare numbers.
+import ./bed { Bed }
+import ./grid
+import ./nights { nights }
+import ./turn { flop_onto }
+
+const weights = [7, 6, 5, 4, 3, 2, 1]
+const bounces = [0, 0, 1, 1, 1, 2, 2]
+
+data Model {
+  places: List<(Int, Int)>,
+  bumps: List<Int>,
+  pillows: List<(Int, Int)>,
+  blanket: (Int, Int),
+}
+
+fn model_of(bed: Bed) -> Model {
+  Model {
+    places: bed.sleepers.map(it => (it.square.column, it.square.row)),
+    bumps: bed.sleepers.map(it => Int(it.bumps_left)),
+    pillows: bed.pillows.map(it => (it.column, it.row)),
+    blanket: (bed.blanket.column, bed.blanket.row),
+  }
+}
+
+fn Model.is_open(self, x: Int, y: Int) -> Bool {
+  0 <= x < 7 and 0 <= y < 5 and not @places.has((x, y))
+}
+
+fn Model.sag(self, x: Int, y: Int) -> Int {
+  var total = 0
+  for i, place in @places {
+    steps = (place.0 - x).abs() + (place.1 - y).abs()
+    if steps < 3 { total += weights[i] * (3 - steps) }
+  }
+
+  total
+}
+
+fn Model.land(edit self, x: Int, y: Int) {
+  start = copy @places
+  var bumped = Set<Int>()
+  for i, place in start {
+    (dx, dy) = (place.0 - x, place.1 - y)
+    if dx.abs() > 1 or dy.abs() > 1 { continue }
+    bumped.add(i)
+    for _ in 0..bounces[i] {
+      next = (@places[i].0 + dx, @places[i].1 + dy)
+      if @places.find(next) is some(other) { bumped.add(other) }
+      if @is_open(next.0, next.1) { @places[i] = next }
+    }
+  }
+
+  for i in bumped {
+    is_tucked_in = 0 <= start[i].0 - @blanket.0 < 3 and 0 <= start[i].1 - @blanket.1 < 2
+    if not is_tucked_in { @bumps[i] -= 1 }
+  }
+}
+
+fn Model.roll(edit self, i: Int) {
+  (x, y) = copy @places[i]
+  if @bumps[i] == 0 or @pillows.has((x, y)) { return }
+  ways = [(0, -1), (-1, 0), (1, 0), (0, 1)].filter(way => @is_open(x + way.0, y + way.1))
+  (dx, dy) = ways.sorted_by(way => -@sag(x + way.0, y + way.1)).first() else return
+  if @sag(x + dx, y + dy) <= @sag(x, y) { return }
+  @places[i] = (x + dx, y + dy)
+  if 0 <= @blanket.0 + dx <= 4 and 0 <= @blanket.1 + dy <= 3 {
+    @blanket = (@blanket.0 + dx, @blanket.1 + dy)
+  }
+}
+
+test "any flops on any night go as the plain version says" (night: u8, flops: List<u8>) {
+  var bed = nights[Int(night) % nights.size].bed()
+  var model = model_of(bed)
+  for number in flops {
+    square = grid.all_squares()[Int(number) % 35]
+    turn = flop_onto(bed, square) else continue
+    bed = turn.after()
+    model.land(square.column, square.row)
+    for i in 0..7 { model.roll(i) }
+    expect model_of(bed) == model
+    expect grid.all_squares().all(it => bed.sag_at(it) == model.sag(it.column, it.row))
+  }
+}
