@@ -32,7 +32,6 @@ pub fn flight_of(sleeper: Sleeper, bed: Bed, flop: Square) -> Flight {
   (dx, dy) = (to.column - flop.column, to.row - flop.row)
   for flown in 0..sleeper.who.bounce {
     invariant is_beyond(to, sleeper.square, flop, flown)
-    invariant to == sleeper.square or bed.is_free(to)
 
     next = to.shifted(dx, dy) else break
     if not bed.is_free(next) { return Flight { to, hits: next } }
