@@ -56,3 +56,12 @@ test "pressing on one square and letting go on another doesn't flop" {
   tab.pointer_up()
   expect score(tab) == "0 flops Par 1"
 }
+
+test "holding Enter down is one flop" {
+  tab = open_game()
+  tab.focus(square("A5"))
+  tab.key_down("enter")
+  for _ in 0..4 { tab.key_repeat("enter") }
+  tab.key_up("enter")
+  expect score(tab) == "1 flop Par 1"
+}
