@@ -74,6 +74,7 @@ test "choosing the night that's being played keeps its flops, and another starts
   expect score(tab) == "1 flop Par 1"
   choose_night(tab, 4)
   expect score(tab) == "0 flops Par 2" and goals(tab)[1] == "Otis in your space"
+  expect tab.texts(css(".goals .met")) == ["Everyone is asleep"]
 }
 
 test "the whole fortnight can be played through" {

@@ -17,6 +17,8 @@ fn has_color(tab: BrowserTab, x: F64, top: Int, bottom: Int, rgb: (Int, Int, Int
 const cat_coat = (240, 138, 60)
 const roll_arrow = (125, 255, 196)
 const warning = (213, 41, 63)
+const bounce_arrow = (255, 138, 92)
+const gold = (255, 211, 122)
 
 // The sheet is blue all over, and the blanket's first and fifth patches are salmon.
 fn is_blanketed(tab: BrowserTab, x: F64, y: F64) -> Bool {
@@ -98,4 +100,61 @@ test "the lights go down when the night is won, and come up again on Undo" {
   tab.click("Undo")
   wait(1s)
   expect painted(tab, 94.0, 561.0).g == lit
+}
+
+// How wide the dark writing is around a point.
+fn ink_width(tab: BrowserTab, x: Int, y: Int) -> Int {
+  var inked = List<Int>()
+  for column in x - 14..=x + 14 {
+    if [-4, 0, 4].any(down => brightness(tab, F64(column), F64(y + down)) < 300) {
+      inked.push(column)
+    }
+  }
+
+  (inked.max() else 0) - (inked.min() else 0)
+}
+
+test "a sag of 9 is written with one digit, and a sag of 10 with two" {
+  tab = open_game()
+  wait(1s)
+
+  // These are the corners of A1 and C5.
+  expect 4 < ink_width(tab, 67, 209) < 13
+  expect ink_width(tab, 269, 599) >= 14
+}
+
+// How much white writing there is inside the number that's centered at a point.
+fn white_area(tab: BrowserTab, x: Int, y: Int) -> Int {
+  var area = 0
+  for row in y - 7..=y + 7 {
+    for column in x - 6..=x + 6 {
+      if painted(tab, F64(column), F64(row)).g > 190 { area += 1 }
+    }
+  }
+
+  area
+}
+
+test "the number above Mum goes from a 2 to a thinner 1 when she's bumped" {
+  set_time_limit(120s)
+  tab = open_game()
+  choose_night(tab, 2)
+  wait(1s)
+  two = white_area(tab, 630, 528)
+  flop(tab, "G5")
+  expect 0 < white_area(tab, 630, 528) < two - 3
+}
+
+test "a forecast draws the dog's bounce to where he lands, and not to where he then rolls" {
+  tab = open_game()
+  tab.hover(square("D2"))
+  wait(1s)
+  expect has_color(tab, 236.0, 275, 305, bounce_arrow)
+  expect not has_color(tab, 222.0, 195, 240, bounce_arrow)
+}
+
+test "your pillow is the gold one" {
+  tab = open_game()
+  wait(1s)
+  expect has_color(tab, 400.0, 155, 170, gold) and not has_color(tab, 98.0, 140, 170, gold)
 }
