@@ -40,7 +40,6 @@ pub view Squares() {
     aria-label="Squares of the bed"
     on.pointerdown={@press = if event.touch { :tap(play.aim) } else { :mouse_or_key }}
     on.pointercancel={@press = :mouse_or_key}
-    on.keydown.enter={if event.repeat { event.prevent_default() }}
     on.keydown.up.prevent={move_cursor(:up)}
     on.keydown.left.prevent={move_cursor(:left)}
     on.keydown.right.prevent={move_cursor(:right)}
