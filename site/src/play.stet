@@ -10,7 +10,8 @@ import ./scores { Scores }
 import ./turn { flop_onto }
 import ./words
 
-const invitation = "Pick an empty square to flop on. Get every head onto a pillow, and leave the space marked YOU empty."
+const invitation = "Pick an empty square to flop on. Get every head onto a pillow, "
+  + "and leave the space marked YOU empty."
 
 live saved = storage.slot("mattress-scores", Scores {})
 pub live scores = @saved.value

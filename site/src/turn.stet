@@ -44,6 +44,7 @@ pub fn flop_onto(bed: Bed, flop: Square) -> Turn? {
   claim if result is some(turn) {
     turn.before == bed
       and turn.flop == flop
+      and turn.stages[0] == after_bounce(bed, flop)
       and every i in 0..bed.sleepers.size { turn.stages[i + 1] == after_roll(turn.stages[i], i) }
   }
 
