@@ -11,7 +11,11 @@ pub const blanket_rows = 2
 // `bumps_left` is the number that's shown above them.
 pub data Sleeper { who: Member, square: Square, bumps_left: Size }
 
-pub fn Sleeper.is_awake(self) -> Bool { @bumps_left == 0 }
+pub fn Sleeper.is_awake(self) -> Bool {
+  claim result == (@bumps_left < 1)
+
+  @bumps_left == 0
+}
 
 pub fn Sleeper.effect_on(self, square: Square) -> Int {
   @who.weight * max(0, hollow_reach - @square.steps_to(square))
@@ -22,10 +26,16 @@ pub data Blanket { column: Int, row: Int }
   where 0 <= column <= columns - blanket_columns and 0 <= row <= rows - blanket_rows
 
 pub fn Blanket.covers(self, square: Square) -> Bool {
+  claim result == (square.column - @column is 0 | 1 | 2 and square.row - @row is 0 | 1)
+
   @column <= square.column < @column + blanket_columns and @row <= square.row < @row + blanket_rows
 }
 
 pub fn are_apart(sleepers: [Sleeper]) -> Bool {
+  claim result == every later, one in sleepers {
+    every earlier in 0..later { sleepers[earlier].square != one.square }
+  }
+
   every i in 0..sleepers.size {
     every j in 0..sleepers.size { i == j or sleepers[i].square != sleepers[j].square }
   }
@@ -70,14 +80,25 @@ spec fn hollow_depth(steps: Int) -> Int {
 }
 
 pub fn Bed.sleeper_at(self, square: Square) -> Sleeper? {
+  claim every it in @sleepers { (result == it) == (it.square == square) }
+  claim (result is none) == @is_free(square)
+
   @sleepers.first_where(sleeper => sleeper.square == square)
 }
 
 pub fn Bed.is_free(self, square: Square) -> Bool {
+  claim result == not any it in @sleepers {
+    it.square.column == square.column and it.square.row == square.row
+  }
+
   @sleepers.all(sleeper => sleeper.square != square)
 }
 
-pub fn Bed.has_pillow(self, square: Square) -> Bool { @pillows.has(square) }
+pub fn Bed.has_pillow(self, square: Square) -> Bool {
+  claim result == any pillow in @pillows { pillow == square }
+
+  @pillows.has(square)
+}
 
 pub fn Bed.is_yours(self, square: Square) -> Bool {
   square.column == @your_column and square.row <= 1

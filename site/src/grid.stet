@@ -19,6 +19,9 @@ pub fn square_at(column: Int, row: Int) -> Square? {
 
 // Every square, in reading order.
 pub fn all_squares() -> List<Square> {
+  claim result.size == 35
+  claim every square: Square { result[7 * square.row + square.column] == square }
+
   List.filled_by(columns * rows, i => Square { column: i % columns, row: i / columns })
 }
 
@@ -28,6 +31,9 @@ pub fn Square.toward(self, direction: Direction) -> Square? { @shifted(direction
 
 // How many rolls it would take to get there. Neighbors are one step apart.
 pub fn Square.steps_to(self, other: Square) -> Int {
+  spec across = max(@column, other.column) - min(@column, other.column)
+  spec down = max(@row, other.row) - min(@row, other.row)
+  claim result == across + down
   claim (result == 0) == (self == other)
   claim (result == 1) == any way: Direction { @toward(way) == other }
 
@@ -36,6 +42,9 @@ pub fn Square.steps_to(self, other: Square) -> Int {
 
 // Whether this is one of the eight squares around the other.
 pub fn Square.touches(self, other: Square) -> Bool {
+  claim result
+    == (self != other and -1 <= @column - other.column <= 1 and -1 <= @row - other.row <= 1)
+
   max((@column - other.column).abs(), (@row - other.row).abs()) == 1
 }
 

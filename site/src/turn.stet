@@ -15,7 +15,11 @@ pub type Turn {
   claim @stages.size == @before.sleepers.size + 1
   claim every stage in @stages { stage.sleepers.size == @before.sleepers.size }
 
-pub fn Turn.after(self) -> read Bed { @stages[@stages.size - 1] }
+pub fn Turn.after(self) -> read Bed {
+  claim result == @stages[@before.sleepers.size]
+
+  @stages[@stages.size - 1]
+}
 
 pub fn Turn.bumped(self) -> List<Member> {
   who_changed(@before, @stages[0], (was, now) => was.bumps_left != now.bumps_left)
