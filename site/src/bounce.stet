@@ -11,11 +11,39 @@ spec fn is_beyond(to: Square, from: Square, flop: Square, squares: Int) -> Bool 
     and to.row == from.row + (from.row - flop.row) * squares
 }
 
+// Whether nobody lies on the first squares of a sleeper's flight.
+spec fn is_way_clear(bed: Bed, from: Square, flop: Square, squares: Int) -> Bool {
+  every other in bed.sleepers {
+    every passed in 1..=squares { not is_beyond(other.square, from, flop, passed) }
+  }
+}
+
+// Whether the flop throws this sleeper as far as the square, with nobody in between.
+spec fn reaches(flyer: Sleeper, square: Square, bed: Bed, flop: Square) -> Bool {
+  flyer.square.touches(flop) and any squares in 1..=flyer.who.bounce {
+    is_beyond(square, flyer.square, flop, squares)
+      and is_way_clear(bed, flyer.square, flop, squares - 1)
+  }
+}
+
+spec fn is_flown_into(square: Square, bed: Bed, flop: Square) -> Bool {
+  any flyer in bed.sleepers { reaches(flyer, square, bed, flop) }
+}
+
+// Who loses a bump, in the words of the page's help. This mustn't call the code that works it out.
+pub spec fn is_bumped(sleeper: Sleeper, bed: Bed, flop: Square) -> Bool {
+  (sleeper.square.touches(flop) or is_flown_into(sleeper.square, bed, flop))
+    and not bed.blanket.covers(sleeper.square)
+}
+
 // Someone beside the flop flies straight away from it, until the edge or a sleeper stops them.
 pub fn flight_of(sleeper: Sleeper, bed: Bed, flop: Square) -> Flight {
   claim result.to == sleeper.square or (sleeper.square.touches(flop) and bed.is_free(result.to))
+
+  // It goes no further than their bounce, and never over anybody.
   claim any squares in 0..=sleeper.who.bounce {
     is_beyond(result.to, sleeper.square, flop, squares)
+      and is_way_clear(bed, sleeper.square, flop, squares)
   }
 
   // A flight is only cut short by the edge or by a sleeper, and it's that sleeper who is hit.
@@ -27,11 +55,16 @@ pub fn flight_of(sleeper: Sleeper, bed: Bed, flop: Square) -> Flight {
     (result.hits == next) == is_in_the_way and (not is_in_the_way or not bed.is_free(next))
   }
 
+  claim every other in bed.sleepers {
+    (result.hits == other.square) == reaches(sleeper, other.square, bed, flop)
+  }
+
   var to = sleeper.square
   if not to.touches(flop) { return Flight { to } }
   (dx, dy) = (to.column - flop.column, to.row - flop.row)
   for flown in 0..sleeper.who.bounce {
     invariant is_beyond(to, sleeper.square, flop, flown)
+    invariant is_way_clear(bed, sleeper.square, flop, flown)
 
     next = to.shifted(dx, dy) else break
     if not bed.is_free(next) { return Flight { to, hits: next } }
@@ -43,6 +76,10 @@ pub fn flight_of(sleeper: Sleeper, bed: Bed, flop: Square) -> Flight {
 
 // Whether the flop, or someone that it throws, knocks against this square.
 pub fn is_jolted(square: Square, bed: Bed, flop: Square) -> Bool {
+  claim if not bed.is_free(square) {
+    result == (square.touches(flop) or is_flown_into(square, bed, flop))
+  }
+
   square.touches(flop) or bed.sleepers.any(other => flight_of(other, bed, flop).hits == square)
 }
 
@@ -66,10 +103,9 @@ pub fn after_bounce(bed: Bed, flop: Square) -> Bed {
   claim result.blanket == bed.blanket
   claim every i, was in bed.sleepers {
     now = result.sleepers[i]
-    is_bumped = is_jolted(was.square, bed, flop) and not bed.blanket.covers(was.square)
     now.who == was.who
       and now.square == flight_of(was, bed, flop).to
-      and now.bumps_left == max(0, was.bumps_left - (if is_bumped { 1 } else { 0 }))
+      and now.bumps_left == max(0, was.bumps_left - (if is_bumped(was, bed, flop) { 1 } else { 0 }))
   }
 
   Bed(bed.sleepers.map(it => bounced(it, bed, flop)), bed.pillows, bed.your_column, bed.blanket)

@@ -1,6 +1,6 @@
 // One whole flop, from your landing to the last roll.
 import ./bed { Bed, Sleeper }
-import ./bounce { after_bounce, flight_of, is_jolted }
+import ./bounce { after_bounce, flight_of, is_bumped }
 import ./family { Member }
 import ./grid { Square }
 import ./roll { after_roll }
@@ -63,8 +63,8 @@ pub fn flop_onto(bed: Bed, flop: Square) -> Turn? {
   // The number above a sleeper goes down by one if they're bumped, and otherwise stays as it is.
   claim if result is some(turn) {
     every i, was in bed.sleepers {
-      is_bumped = is_jolted(was.square, bed, flop) and not bed.blanket.covers(was.square)
-      turn.after().sleepers[i].bumps_left == was.bumps_left - (if is_bumped { 1 } else { 0 })
+      lost = if is_bumped(was, bed, flop) { 1 } else { 0 }
+      turn.after().sleepers[i].bumps_left == was.bumps_left - lost
     }
   }
 
