@@ -41,6 +41,12 @@ pub fn are_apart(sleepers: [Sleeper]) -> Bool {
   }
 }
 
+spec fn is_heaviest_first(sleepers: [Sleeper]) -> Bool {
+  every later, one in sleepers {
+    every earlier in 0..later { sleepers[earlier].who.weight >= one.who.weight }
+  }
+}
+
 // Your space is the pillow at the top of `your_column`, and the square below it.
 pub type Bed {
   pub readonly sleepers: List<Sleeper>,
@@ -50,6 +56,8 @@ pub type Bed {
 }
   // Nobody ever lies on top of anybody else.
   claim are_apart(@sleepers)
+  // They roll in the order that they're listed.
+  claim is_heaviest_first(@sleepers)
 
 pub fn Bed.new(
   take sleepers: List<Sleeper>,
@@ -58,6 +66,7 @@ pub fn Bed.new(
   blanket: Blanket,
 ) -> Bed {
   proved require are_apart(sleepers)
+  proved require is_heaviest_first(sleepers)
 
   Bed { sleepers, pillows, your_column, blanket }
 }

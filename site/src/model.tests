@@ -1,6 +1,8 @@
 // A second, plain version of the rules, written from the page's help and sharing none of the game's
 // code. It moves people one at a time, on bare numbers.
-import ./bed { Bed }
+import random
+import ./bed { Bed, Blanket, Sleeper }
+import ./family { Member }
 import ./grid
 import ./nights { nights }
 import ./turn { flop_onto }
@@ -70,8 +72,8 @@ fn Model.roll(edit self, i: Int) {
   }
 }
 
-test "any flops on any night go as the plain version says" (night: u8, flops: List<u8>) {
-  var bed = nights[Int(night) % nights.size].bed()
+fn compare_with_model(start: Bed, flops: [u8]) {
+  var bed = start
   var model = model_of(bed)
   for number in flops {
     square = grid.all_squares()[Int(number) % 35]
@@ -82,4 +84,22 @@ test "any flops on any night go as the plain version says" (night: u8, flops: Li
     expect model_of(bed) == model
     expect grid.all_squares().all(it => bed.sag_at(it) == model.sag(it.column, it.row))
   }
+}
+
+test "any flops on any night go as the plain version says" (night: u8, flops: List<u8>) {
+  compare_with_model(nights[Int(night) % nights.size].bed(), flops)
+}
+
+test "so do flops on a bed where everyone lies anywhere" (
+  seed: u32,
+  blanket: Blanket,
+  flops: List<u8>,
+) {
+  var dice = random.new(seed), squares = grid.all_squares()
+  dice.shuffle(edit squares)
+  sleepers =
+    Member.all.map(who => Sleeper { who, square: squares[Int(who)], bumps_left: 1 + dice.below(9) })
+
+  dice.shuffle(edit squares)
+  compare_with_model(Bed(sleepers, squares[..8], 0, blanket), flops)
 }

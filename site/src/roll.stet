@@ -2,6 +2,11 @@
 import ./bed { Bed, Blanket, Sleeper, blanket_columns, blanket_rows }
 import ./grid { Direction, Square }
 
+// Of a square's neighbors, the one above is read first, and then those left, right and below.
+spec fn is_read_before(one: Square, other: Square) -> Bool {
+  one.row < other.row or (one.row == other.row and one.column < other.column)
+}
+
 // The free neighbor with the most sag, if that's lower than where the sleeper is lying.
 fn way_down(bed: Bed, from: Square) -> Square? {
   claim if result is some(to) {
@@ -11,6 +16,12 @@ fn way_down(bed: Bed, from: Square) -> Square? {
   claim every way: Direction {
     if from.toward(way) is some(other) and bed.is_free(other) {
       bed.sag_at(other) <= bed.sag_at(result else from)
+    }
+  }
+
+  claim every way: Direction {
+    if from.toward(way) is some(other) and bed.is_free(other) and result is some(to) {
+      not is_read_before(other, to) or bed.sag_at(other) < bed.sag_at(to)
     }
   }
 
@@ -45,7 +56,18 @@ spec fn is_fair_roll(before: Bed, after: Bed, index: Int) -> Bool {
     }
   }
 
-  if is_held { to == was.square } else { nowhere_is_lower and (to == was.square or goes_downhill) }
+  wins_ties = every other: Square {
+    if was.square.steps_to(other) == 1 and before.is_free(other) and is_read_before(other, to) {
+      before.sag_at(other) < before.sag_at(to)
+    }
+  }
+
+  stays = to == was.square
+  if is_held {
+    stays
+  } else {
+    nowhere_is_lower and (stays or (goes_downhill and wins_ties))
+  }
 }
 
 // Gives one sleeper their chance to roll. A pillow holds whoever is on it.

@@ -14,6 +14,15 @@ pub type Turn {
 }
   claim @stages.size == @before.sleepers.size + 1
   claim every stage in @stages { stage.sleepers.size == @before.sleepers.size }
+  // Each sleeper has one chance to roll, and nobody else moves then.
+  claim every chance in 0..@before.sleepers.size {
+    moves_only(chance, @stages[chance], @stages[chance + 1])
+  }
+
+spec fn moves_only(index: Int, before: Bed, after: Bed) -> Bool {
+  after.sleepers.size == before.sleepers.size
+    and every i, was in before.sleepers { i == index or after.sleepers[i] == was }
+}
 
 pub fn Turn.after(self) -> read Bed {
   claim result == @stages[@before.sleepers.size]
@@ -74,6 +83,7 @@ pub fn flop_onto(bed: Bed, flop: Square) -> Turn? {
     invariant stages.size == index + 1 and stages[0] == after_bounce(bed, flop)
     invariant every stage in stages { stage.sleepers.size == bed.sleepers.size }
     invariant every i in 0..index { stages[i + 1] == after_roll(stages[i], i) }
+    invariant every i in 0..index { moves_only(i, stages[i], stages[i + 1]) }
     invariant every i, landed in stages[0].sleepers {
       now = stages[index].sleepers[i]
       now.who == landed.who
@@ -85,6 +95,29 @@ pub fn flop_onto(bed: Bed, flop: Square) -> Turn? {
   }
 
   Turn { before: bed, flop, stages }
+}
+
+// Whether a sleeper moves between one stage of a turn and the next.
+spec fn rolls_at(turn: Turn, index: Int, stage: Int) -> Bool {
+  require 0 <= index < turn.before.sleepers.size, 0 <= stage < turn.before.sleepers.size
+
+  turn.stages[stage].sleepers[index].square != turn.stages[stage + 1].sleepers[index].square
+}
+
+// Take any two rolls of one flop. They're made by different sleepers, one after the other, and the
+// heavier goes first.
+pub proof fn heavier_rolls_first(bed: Bed, flop: Square, one: Int, other: Int) {
+  require 0 <= one < bed.sleepers.size, 0 <= other < bed.sleepers.size
+  claim if flop_onto(bed, flop) is some(turn) {
+    every first in 0..bed.sleepers.size {
+      every second in 0..bed.sleepers.size {
+        if rolls_at(turn, one, first) and rolls_at(turn, other, second) {
+          is_heavier = bed.sleepers[one].who.weight > bed.sleepers[other].who.weight
+          (first == second) == (one == other) and (not is_heavier or first < second)
+        }
+      }
+    }
+  }
 }
 
 // A flop across the bed from someone can't wake them, whatever it sets off.

@@ -29,6 +29,13 @@ test "between equally low squares, up wins, and then left, right and down" {
   expect roll_call(played(bed_of("C . [.]\n. D"), "G5"))[1] == "Crumpet B1 3"
 }
 
+test "the heavier of two sleepers gets a square that both would roll to, on either side of it" {
+  expect roll_call(played(bed_of(". (D) . [.]\nP . C\n(M) (I) (B)"), "G5"))[4..]
+    == ["Pip B2 2", "Crumpet C2 3"]
+  expect roll_call(played(bed_of(". (D) . [.]\nC . P\n(M) (I) (B)"), "G5"))[4..]
+    == ["Pip B2 2", "Crumpet A2 3"]
+}
+
 test "each roll changes the sag that the next sleeper feels" {
   // Mum rolls away to Dad first, so her hollow no longer reaches the cat.
   bed = bed_of("D . . M . . C\n[.]")
