@@ -4,15 +4,33 @@ import ./night { Night }
 import ./nights { nights }
 import ./turn { Turn, flop_onto }
 
+// The sketches are read when the page is built, so a bad one stops the build.
+const first_beds: List<Bed> = nights.map(night => night.bed())
+
 // A night that's being played. `index` is its place in the fortnight.
 pub type Game { pub readonly index: Int, pub readonly bed: Bed, pub readonly flops: List<Square> }
+  claim 0 <= @index < first_beds.size
+  // The bed is always just what these flops make of the night's own, and none of them was refused.
+  claim replayed(first_beds[@index], @flops) == @bed
 
-pub fn Game.new(index: Int) -> Game { Game { index, bed: nights[index].bed(), flops: [] } }
+spec fn replayed(start: Bed, flops: [Square]) -> Bed? {
+  last = flops.last() else return start
+  bed = try replayed(start, flops[..flops.size - 1])
+  turn = try flop_onto(bed, last)
+  turn.after()
+}
+
+pub fn Game.new(index: Int) -> Game {
+  claim result.index == index and result.flops.is_empty()
+
+  Game { index, bed: first_beds[index], flops: [] }
+}
 
 pub fn Game.night(self) -> Night { nights[@index] }
 
 pub fn Game.flop(edit self, square: Square) -> Turn? {
   claim result == flop_onto(old @bed, square)
+  claim @index == old @index
   claim match result {
     some(turn) => @bed == turn.after() and @flops == old @flops + [square]
     none => identical(self, old self)
