@@ -7,8 +7,12 @@ import ./help { Help }
 import ./panel { Briefing, Controls }
 import ./play
 import ./roster { Roster }
+import ./scorebook
 import ./sound
 import ./stage { Stage }
+
+// Whatever handlers are added, nothing else is saved in the browser.
+claim never uses Storage.set except [scorebook.save_if_won, sound.toggle]
 
 type Sheet = nights | help
 

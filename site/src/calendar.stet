@@ -3,9 +3,10 @@ import icons { Icon }
 import widgets/dialog
 import ./nights { nights }
 import ./play
+import ./scorebook
 
 pub view Calendar(on.close) {
-  scores = play.scores
+  scores = scorebook.scores
 
   <dialog.Dialog class="calendar" aria-label="Nights" on.close={on.close()}>
     <header>

@@ -51,6 +51,32 @@ test "the best score is kept, and the page opens at the first night that isn't w
   expect tab.name_of(css("#night-2 .stars")) == "0 of 3 stars"
 }
 
+fn saved_scores(tab: BrowserTab) -> Text? { tab.stored(:local, "mattress-scores") }
+
+test "nothing is saved until a night is won, and then only the flops that weren't taken back" {
+  tab = open_game()
+  tab.set_reduced_motion(true)
+  choose_night(tab, 2)
+  for name in ["G5", "G5"] { tab.click(square(name)) }
+  expect tab.is_visible("You woke Mum!") and saved_scores(tab) is none
+  choose_night(tab, 1)
+  for name in ["A5", "C3", "A5"] { tab.click(square(name)) }
+  tab.click("Undo")
+  expect saved_scores(tab) is none
+  tab.click(square("D2"))
+  expect saved_scores(tab) == `{"best":{"Lights out":3}}`
+}
+
+test "a better win replaces a saved score, and leaves the others" {
+  tab = open_game()
+  tab.store(:local, "mattress-scores", `{"best":{"Lights out":9,"Downhill":4}}`)
+  tab.reload()
+  expect tab.is_visible("Night 3 of 14")
+  choose_night(tab, 1)
+  tab.click(square("D2"))
+  expect saved_scores(tab) == `{"best":{"Lights out":1,"Downhill":4}}`
+}
+
 test "two tabs that win different nights both keep their stars" {
   (first, second) = (open_game(), open_game())
   choose_night(second, 2)

@@ -1,22 +1,18 @@
 // The state of the night that's being played, and what the player can do to it.
-import storage
 import extra/undo
 import ./game { Game }
 import ./grid { Square }
 import ./hints
 import ./playback
 import ./replay
-import ./scores { Scores }
+import ./scorebook
 import ./turn { flop_onto }
 import ./words
 
 const invitation = "Pick an empty square to flop on. Get every head onto a pillow, "
   + "and leave the space marked YOU empty."
 
-live saved = storage.slot("mattress-scores", Scores {})
-pub live scores = @saved.value
-
-pub var game = Game(@scores.first_unwon() else 0)
+pub var game = Game(scorebook.scores.first_unwon() else 0)
 var history = undo.History<Game>.new()
 
 // What has just happened, in words.
@@ -77,11 +73,9 @@ pub fn flop(square: Square) {
   @hinted = none
   @aim = none
   @news = words.describe_turn(turn)
-  if @game.bed.outcome() == :settled { save_score(@game.night().title, @game.flops.size) }
+  scorebook.save_if_won(@game)
   playback.start(turn)
 }
-
-fn save_score(title: Text, flops: Int) { @saved.change(it => it.record(title, flops)) }
 
 pub fn take_back() {
   if not @history.undo(edit @game) { return }

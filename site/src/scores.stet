@@ -1,15 +1,27 @@
 import json { Json }
+import ./game { Game }
 import ./night { Night }
 import ./nights { nights }
 
 // The fewest flops that each night has been won in, by its title.
-pub data Scores { best: Map<Text, Int> = Map() }
-Scores is Json
+pub type Scores { best: Map<Text, Int> = Map() }
+  // A win is never forgotten, and a best score never gets worse.
+  claim every method {
+    every title, best in old @best { @best.get(title) is some(now) and now <= best }
+  }
 
-pub fn Scores.record(edit self, title: Str, flops: Int) {
-  claim @best.get(title) == min(flops, (old @best).get(title) else flops)
-  claim every other, best in old @best { other == title or @best.get(other) == best }
+pub Scores is Json
 
+pub fn Scores.new() -> Scores { Scores {} }
+
+// A Game's flops always lead to its bed, so the score is that of a real win.
+pub fn Scores.record(edit self, game: Game) {
+  proved require game.bed.outcome() == :settled
+  spec won = nights[game.index].title
+  claim @best.get(won) == min(game.flops.size, (old @best).get(won) else game.flops.size)
+  claim every other: Text { other == won or @best.get(other) == (old @best).get(other) }
+
+  (title, flops) = (game.night().title, game.flops.size)
   @best[title] = min(flops, @best.get(title) else flops)
 }
 
