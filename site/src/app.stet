@@ -1,17 +1,31 @@
 import icons { Icon }
+import extra/undo
 import widgets/shortcuts
 import ./calendar { Calendar }
 import ./commands { Order, commands }
 import ./ending { Ending }
+import ./game
 import ./help { Help }
 import ./panel { Briefing, Controls }
 import ./play
 import ./roster { Roster }
 import ./scorebook
+import ./session
 import ./sound
+import ./squares
 import ./stage { Stage }
 
-// Whatever handlers are added, nothing else is saved in the browser.
+// These claims cover every handler, including any that's added later. They leave three ways to come
+// by another game.
+claim never uses game.Game.flop except [session.flop]
+claim never uses game.Game.new except [session.opening_game, session.start_night]
+claim never uses undo.History.undo except [session.take_back]
+claim never uses undo.History.redo
+
+// Pointing, hints and the animation can't make a flop. Only pressing a square does.
+claim never uses session.flop except [squares.finish_press]
+
+// Nothing else is saved in the browser.
 claim never uses Storage.set except [scorebook.save_if_won, sound.toggle]
 
 type Sheet = nights | help

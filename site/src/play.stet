@@ -1,19 +1,17 @@
-// The state of the night that's being played, and what the player can do to it.
-import extra/undo
-import ./game { Game }
+// What the player can do to the night that's being played, and what they're told about it.
 import ./grid { Square }
 import ./hints
 import ./playback
 import ./replay
 import ./scorebook
+import ./session
 import ./turn { flop_onto }
 import ./words
 
 const invitation = "Pick an empty square to flop on. Get every head onto a pillow, "
   + "and leave the space marked YOU empty."
 
-pub var game = Game(scorebook.scores.first_unwon() else 0)
-var history = undo.History<Game>.new()
+pub live game = session.game
 
 // What has just happened, in words.
 pub var news = invitation
@@ -34,7 +32,7 @@ pub fn aim_at(square: Square?) { @aim = square }
 pub var hinted: Square? = none
 
 pub live can_hint = @game.bed.outcome() != :settled
-pub live can_undo = @history.can_undo()
+pub live can_undo = session.can_undo
 
 // The panel follows the picture, so that it doesn't give away how a flop ends.
 pub live shown_bed = match playback.playing {
@@ -67,9 +65,7 @@ pub fn flop(square: Square) {
     return
   }
 
-  before = @game
-  turn = @game.flop(square) else return
-  @history.record(before)
+  turn = session.flop(square) else return
   @hinted = none
   @aim = none
   @news = words.describe_turn(turn)
@@ -78,7 +74,7 @@ pub fn flop(square: Square) {
 }
 
 pub fn take_back() {
-  if not @history.undo(edit @game) { return }
+  if not session.take_back() { return }
   playback.skip()
   @hinted = none
   @news = "That flop never happened."
@@ -94,8 +90,7 @@ pub fn give_hint() {
 
 pub fn start_night(index: Int) {
   playback.skip()
-  @game = Game(index)
-  @history.clear()
+  session.start_night(index)
   @hinted = none
   @aim = none
   @news = invitation

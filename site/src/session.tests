@@ -1,0 +1,58 @@
+import random
+import test_tabs { BrowserTab }
+import ./bed { Bed }
+import ./grid
+import ./nights { nights }
+import ./tab { choose_night, open_game, score, square }
+import ./turn { flop_onto }
+import ./words
+
+with test_tabs
+
+fn expect_bed(tab: BrowserTab, bed: Bed) {
+  corner = Square { column: bed.blanket.column, row: bed.blanket.row }
+  for place in bed.sleepers.map(it => it.square) + [corner] {
+    expect tab.name_of(square(place.name())) == words.describe_square(bed, place)
+  }
+}
+
+test "only a flop, an undo or starting a night changes the bed, as in a plain stack of beds" {
+  set_time_limit(120s)
+  var dice = random.new(each(1, 2)), night = 0
+  var beds: List<Bed> = [nights[night].bed()]
+  tab = open_game()
+  tab.set_reduced_motion(true)
+  for step in 0..40 {
+    place = grid.all_squares()[dice.below(35)]
+
+    // Every kind of step comes up in each ten, with flops between them.
+    match step % 10 {
+      2 => {
+        tab.press("h")
+        tab.press("m")
+        tab.focus(square(place.name()))
+      }
+      4 | 7 | 8 => {
+        tab.press("u")
+        if beds.size > 1 { beds.truncate(beds.size - 1) }
+      }
+      9 if step == 9 => {
+        tab.press("r")
+        beds.truncate(1)
+      }
+      9 if step == 19 => {
+        night = 1 + dice.below(nights.size - 1)
+        choose_night(tab, night + 1)
+        beds = [nights[night].bed()]
+      }
+      else => {
+        tab.press_in(square(place.name()), "enter")
+        if flop_onto(beds[beds.size - 1], place) is some(turn) { beds.push(turn.after()) }
+      }
+    }
+
+    expect_bed(tab, beds[beds.size - 1])
+    expect score(tab) == "{(beds.size - 1).with_noun("flop", "flops")} Par {nights[night].par()}"
+    expect tab.is_disabled("Undo") == (beds.size == 1)
+  }
+}
