@@ -36,6 +36,8 @@ pub fn bed_during(turn: Turn, beat: Beat) -> Bed {
 
 // `share` is how much of the beat has gone by, from 0 to 1.
 pub fn scene_during(turn: Turn, beat: Beat, share: F64) -> Scene {
+  claim result.shows(bed_during(turn, beat))
+
   var shown = match beat {
     :dive => Scene {
       ..still(turn.before),

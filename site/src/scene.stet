@@ -38,7 +38,19 @@ pub fn Scene.darkness(self) -> F64 {
   if @you is :in_bed(height) { 1.0 - height } else { 0.0 }
 }
 
+// Each figure is the bed's sleeper, with that sleeper's number.
+pub spec fn Scene.shows(self, bed: Bed) -> Bool {
+  @bed == bed and @figures.size == bed.sleepers.size and every i, sleeper in bed.sleepers {
+    @figures[i].who == sleeper.who and @figures[i].bumps_left == sleeper.bumps_left
+  }
+}
+
 pub fn still(bed: Bed) -> Scene {
+  claim result.shows(bed)
+  claim every i, sleeper in bed.sleepers {
+    identical(result.figures[i].spot, middle_of(sleeper.square))
+  }
+
   Scene {
     bed,
     surface: surface_of(bed),

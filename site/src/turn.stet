@@ -14,14 +14,18 @@ pub type Turn {
 }
   claim @stages.size == @before.sleepers.size + 1
   claim every stage in @stages { stage.sleepers.size == @before.sleepers.size }
-  // Each sleeper has one chance to roll, and nobody else moves then.
+  // Each sleeper has one chance to roll, which bumps nobody and moves nobody else.
   claim every chance in 0..@before.sleepers.size {
     moves_only(chance, @stages[chance], @stages[chance + 1])
   }
 
 spec fn moves_only(index: Int, before: Bed, after: Bed) -> Bool {
-  after.sleepers.size == before.sleepers.size
-    and every i, was in before.sleepers { i == index or after.sleepers[i] == was }
+  after.sleepers.size == before.sleepers.size and every i, was in before.sleepers {
+    now = after.sleepers[i]
+    now.who == was.who
+      and now.bumps_left == was.bumps_left
+      and (i == index or now.square == was.square)
+  }
 }
 
 pub fn Turn.after(self) -> read Bed {

@@ -20,6 +20,14 @@ pub fn draw(
   hinted: Square?,
   clock: F64,
 ) {
+  // The numbers are the scene's own, and nobody's is left out.
+  claim mattress.draw_sag_numbers.calls.size == 1
+  claim before mattress.draw_sag_numbers(_, _, bed) { bed == scene.bed }
+  claim sleepers.draw_bumps_left.calls.size == scene.figures.size
+  claim before sleepers.draw_bumps_left(_, figure) {
+    identical(figure, scene.figures[sleepers.draw_bumps_left.calls.size])
+  }
+
   scale = F64(pen.canvas.width) / picture_width
   pen.set_transform(scale, 0, 0, scale, 0, 0)
   pen.clear_rect(0, 0, picture_width, picture_height)

@@ -82,6 +82,9 @@ pub fn above(figure: Figure, surface: Surface) -> Point {
 }
 
 pub fn draw_bumps_left(pen: CanvasRenderingContext2D, figure: Figure, surface: Surface, size: F64) {
+  claim write.calls.size == 1
+  claim before write(_, text) { text == "{figure.bumps_left}" }
+
   at = above(figure, surface)
   is_close = figure.bumps_left <= 1
   placed(pen, at.x, at.y, size: size, () => {
