@@ -3,9 +3,9 @@ import browser
 import ./mattress { outline }
 import ./pen { disc, glow, ink, line, placed, shape, write }
 import ./sleepers
-import ../bed { blanket_columns, blanket_rows }
+import ../bed { Sleeper, blanket_columns, blanket_rows }
 import ../grid { Square }
-import ../scene { Scene }
+import ../scene { Figure, Scene }
 import ../surface { Point, Surface, middle_of }
 import ../turn { Turn }
 
@@ -14,31 +14,58 @@ const roll_color = "#7dffc4"
 
 // The marks that go under the numbers: where you'd land, and where everything would end up.
 pub fn draw_moves(pen: CanvasRenderingContext2D, scene: Scene, turn: Turn) {
+  claim draw_blanket_ghost.calls.size == 1
+  claim before draw_blanket_ghost(_, _, shown) { shown == turn }
+  claim draw_journey.calls.size == turn.before.sleepers.size
+  claim before draw_journey(_, _, was, landed, last) {
+    i = draw_journey.calls.size
+    was == turn.before.sleepers[i]
+      and landed == turn.stages[0].sleepers[i].square
+      and last == turn.after().sleepers[i].square
+  }
+
   surface = scene.surface
   draw_target(pen, surface.at(middle_of(turn.flop)))
   draw_blanket_ghost(pen, surface, turn)
   for i, was in turn.before.sleepers {
     (landed, last) = (turn.stages[0].sleepers[i].square, turn.after().sleepers[i].square)
-    (from, via, to) = (
-      surface.at(middle_of(was.square)),
-      surface.at(middle_of(landed)),
-      surface.at(middle_of(last)),
-    )
-    if last != was.square {
-      pen.global_alpha = 0.7
-      placed(
-        pen,
-        to.x,
-        to.y - 14.0,
-        size: 0.8,
-        () => sleepers.draw_portrait(pen, was.who, :dozing, 0.0),
-      )
-      pen.global_alpha = 1
-    }
-
-    if landed != was.square { draw_arrow(pen, from, via, 30.0, bounce_color) }
-    if last != landed { draw_arrow(pen, via, to, 0.0, roll_color) }
+    draw_journey(pen, surface, was, landed, last)
   }
+}
+
+// One sleeper's bounce and roll, and their face where they would end up.
+fn draw_journey(
+  pen: CanvasRenderingContext2D,
+  surface: Surface,
+  was: Sleeper,
+  landed: Square,
+  last: Square,
+) {
+  claim draw_arrow.calls.size == [landed != was.square, last != landed].count(it => it)
+  claim before draw_arrow(_, tail, tip, _, color) {
+    is_bounce = landed != was.square and not draw_arrow called
+    (start, end) = if is_bounce { (was.square, landed) } else { (landed, last) }
+    identical(tail, surface.at(middle_of(start)))
+      and identical(tip, surface.at(middle_of(end)))
+      and color == if is_bounce { bounce_color } else { roll_color }
+  }
+
+  (from, via, to) =
+    (surface.at(middle_of(was.square)), surface.at(middle_of(landed)), surface.at(middle_of(last)))
+  if last != was.square {
+    pen.global_alpha = 0.7
+    placed(
+      pen,
+      to.x,
+      to.y - 14.0,
+      size: 0.8,
+      () => sleepers.draw_portrait(pen, was.who, :dozing, 0.0),
+    )
+    pen.global_alpha = 1
+  }
+
+  if landed != was.square { draw_arrow(pen, from, via, 30.0, bounce_color) }
+  if last != landed { draw_arrow(pen, via, to, 0.0, roll_color) }
 }
 
 fn draw_target(pen: CanvasRenderingContext2D, at: Point) {
@@ -62,6 +89,12 @@ pub fn draw_hint(pen: CanvasRenderingContext2D, surface: Surface, square: Square
 }
 
 fn draw_blanket_ghost(pen: CanvasRenderingContext2D, surface: Surface, turn: Turn) {
+  spec last = turn.after().blanket
+  claim outline.calls.size == if last == turn.before.blanket { 0 } else { 1 }
+  claim before outline(_, x, y, width, height) {
+    x == F64(last.column) and y == F64(last.row) and width == 3.0 and height == 2.0
+  }
+
   blanket = turn.after().blanket
   if blanket == turn.before.blanket { return }
   edge =
@@ -91,19 +124,39 @@ fn draw_arrow(pen: CanvasRenderingContext2D, from: Point, to: Point, arch: F64, 
 
 // A tag goes beside the number of each sleeper who would be bumped.
 pub fn draw_bumps(pen: CanvasRenderingContext2D, scene: Scene, turn: Turn, size: F64) {
-  for i, figure in scene.figures {
-    now = turn.after().sleepers[i]
-    if now.bumps_left == figure.bumps_left { continue }
-    (text, width, color, text_color) = if now.is_awake() {
-      ("wakes!", 48.0, "#d5293f", "white")
-    } else {
-      ("−1", 12.0, "#ffe3a8", ink)
-    }
-
-    at = sleepers.above(figure, scene.surface)
-    placed(pen, at.x, at.y, size: size, () => {
-      line(pen, "M-26 0 h{-width}", color, 22.0)
-      write(pen, text, -26.0 - width / 2.0, 0.5, 15.0, text_color)
-    })
+  claim draw_tag.calls.size == scene.figures.size
+  claim before draw_tag(_, figure, now) {
+    i = draw_tag.calls.size
+    identical(figure, scene.figures[i]) and now == turn.after().sleepers[i]
   }
+
+  for i, figure in scene.figures {
+    draw_tag(pen, figure, turn.after().sleepers[i], scene.surface, size)
+  }
+}
+
+fn draw_tag(
+  pen: CanvasRenderingContext2D,
+  figure: Figure,
+  now: Sleeper,
+  surface: Surface,
+  size: F64,
+) {
+  claim write.calls.size == if now.bumps_left == figure.bumps_left { 0 } else { 1 }
+  claim before write(_, text) {
+    text == if now.bumps_left == 0 { "wakes!" } else { "−1" }
+  }
+
+  if now.bumps_left == figure.bumps_left { return }
+  (text, width, color, text_color) = if now.is_awake() {
+    ("wakes!", 48.0, "#d5293f", "white")
+  } else {
+    ("−1", 12.0, "#ffe3a8", ink)
+  }
+
+  at = sleepers.above(figure, surface)
+  placed(pen, at.x, at.y, size: size, () => {
+    line(pen, "M-26 0 h{-width}", color, 22.0)
+    write(pen, text, -26.0 - width / 2.0, 0.5, 15.0, text_color)
+  })
 }

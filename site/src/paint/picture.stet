@@ -28,6 +28,12 @@ pub fn draw(
     identical(figure, scene.figures[sleepers.draw_bumps_left.calls.size])
   }
 
+  // A forecast is drawn just when there's one, and is of that flop.
+  spec forecasts = if aimed is none { 0 } else { 1 }
+  claim forecast.draw_moves.calls.size == forecasts and forecast.draw_bumps.calls.size == forecasts
+  claim before forecast.draw_moves(_, _, turn) { aimed == turn }
+  claim before forecast.draw_bumps(_, shown, turn) { identical(shown, scene) and aimed == turn }
+
   scale = F64(pen.canvas.width) / picture_width
   pen.set_transform(scale, 0, 0, scale, 0, 0)
   pen.clear_rect(0, 0, picture_width, picture_height)
