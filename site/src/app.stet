@@ -6,6 +6,7 @@ import ./commands { Order, commands }
 import ./ending { Ending }
 import ./game
 import ./help { Help }
+import ./paint/onlooker { Nobody, Onlooker }
 import ./panel { Briefing, Controls }
 import ./play
 import ./roster { Roster }
@@ -27,6 +28,8 @@ claim never uses session.flop except [squares.finish_press]
 
 // Nothing else is saved in the browser.
 claim never uses Storage.set except [scorebook.save_if_won, sound.toggle]
+
+with Onlooker = Nobody {}
 
 type Sheet = nights | help
 

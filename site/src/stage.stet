@@ -1,5 +1,6 @@
 // The canvas that the bed is painted on.
 import browser
+import ./paint/onlooker
 import ./paint/picture
 import ./play
 import ./playback
@@ -28,6 +29,7 @@ fn keep_painting(canvas: HTMLCanvasElement) {
     fit_to_screen(canvas)
     clock = if playback.wants_stillness() { 0.0 } else { now / 1000.0 }
     picture.draw(pen, current_scene(), play.forecast, play.hinted, clock)
+    onlooker.end_frame()
   }
 }
 

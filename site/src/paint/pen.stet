@@ -1,6 +1,8 @@
 // Short ways to say the things that every part of the picture draws.
 import browser
 import math { tau }
+import ./onlooker { Word }
+import ../surface { Point }
 
 pub const ink = "#2b2140"
 
@@ -59,6 +61,8 @@ pub fn write(
 
   pen.fill_style = color
   pen.fill_text(text, x, y)
+  at = pen.get_transform().transform_point(x: x, y: y)
+  onlooker.note(Word { text, at: Point { x: at.x, y: at.y } })
 }
 
 // Runs `draw` with the origin moved to the point, and then puts the pen back as it was.

@@ -1,0 +1,121 @@
+// These read back what the pen writes on the canvas, and where.
+import test_tabs { BrowserTab, css, wait }
+import ./bed { Bed }
+import ./grid { Square }
+import ./helpers { at }
+import ./nights { nights }
+import ./paint/onlooker { Nobody, Onlooker, Word }
+import ./surface { Point, surface_of }
+import ./tab { choose_night, open_game, square }
+import ./turn { flop_onto }
+
+with test_tabs, Onlooker = Nobody {}
+
+// The numbers and tags that are showing, placed in the picture's own 800 by 730 units.
+fn read_picture(tab: BrowserTab) -> List<Word> {
+  wait(200ms)
+  scale = 800.0 / tab.bounding_box(css(".picture canvas")).width
+  frame = Onlooker.sees.calls.last() else panic("nothing has been painted")
+  frame.args.words
+    .filter(word => word.text != "YOU")
+    .map(word => Word { text: word.text, at: Point { x: word.at.x * scale, y: word.at.y * scale } })
+}
+
+// What's written near a spot in a square, which is given as shares of its width and height.
+fn written_in(words: [Word], bed: Bed, place: Square, across: F64, down: F64) -> Text {
+  spot = surface_of(bed).point(F64(place.column) + across, F64(place.row) + down)
+  near = words.filter(word => (word.at.x - spot.x).hypot(word.at.y - spot.y) < 22.0)
+  near.map(word => word.text).join(" ")
+}
+
+fn sags(words: [Word], bed: Bed) -> List<Text> {
+  grid.all_squares().map(place => written_in(words, bed, place, 0.18, 0.84))
+}
+
+// The writing over each sleeper's head, heaviest first. A tag comes after the number.
+fn over_heads(words: [Word], bed: Bed) -> List<Text> {
+  bed.sleepers.map(sleeper => {
+    body = surface_of(bed).at(surface.middle_of(sleeper.square))
+    above = words.filter(it => -26.0 < it.at.x - body.x < 40.0 and -56.0 < it.at.y - body.y < -35.0)
+    above.map(word => word.text).join(" ")
+  })
+}
+
+fn played(bed: Bed, name: Str) -> Bed {
+  turn = flop_onto(bed, at(name)) else panic("the flop was refused")
+  turn.after()
+}
+
+test "the first night shows each square's sag, and each sleeper's bumps" {
+  tab = open_game()
+  (words, bed) = (read_picture(tab), nights[0].bed())
+  expect sags(words, bed).chunks(7).map(row => row.join(" ")).list() == [
+    "9 19 35 32 29 17 12",
+    "7 17 29 25 25 16 11",
+    "2 5 15 11 10 5 6",
+    "1 0 9 10 7 0 3",
+    "0 5 10 15 10 5 0",
+  ]
+  expect over_heads(words, bed) == ["4", "2", "5", "3", "3", "2", "3"]
+  expect words.size == 35 + 7
+}
+
+test "Mum's number counts down to her waking, and the forecast warns of each bump" {
+  tab = open_game()
+  tab.set_reduced_motion(true)
+  choose_night(tab, 2)
+  var bed = nights[1].bed(), seen = List<Text>()
+  for _ in 0..2 {
+    tab.hover(css("h1"))
+    tab.hover(square("G5"))
+    seen.push(over_heads(read_picture(tab), bed)[1])
+    tab.click(square("G5"))
+    bed = played(bed, "G5")
+  }
+
+  seen.push(over_heads(read_picture(tab), bed)[1])
+  expect seen == ["2 −1", "1 wakes!", "0"] and tab.is_visible("You woke Mum!")
+}
+
+test "before each flop of each night, the numbers are the bed's and the tags are the flop's" {
+  set_time_limit(120s)
+  tab = open_game()
+  tab.set_reduced_motion(true)
+  for index, night in nights {
+    if index > 0 { tab.click("Next night") }
+    var bed = night.bed()
+    for name in night.solution.words() {
+      tab.hover(square(name))
+      (words, after) = (read_picture(tab), played(bed, name))
+      var expected = List<Text>()
+      for i, was in bed.sleepers {
+        is_bumped = after.sleepers[i].bumps_left < was.bumps_left
+        expected.push("{was.bumps_left}{if is_bumped { " −1" } else { "" }}")
+      }
+
+      expect over_heads(words, bed) == expected
+      expect sags(words, bed) == grid.all_squares().map(place => "{bed.sag_at(place)}")
+      tab.click(square(name))
+      bed = after
+    }
+  }
+}
+
+test "while a flop plays, the numbers change at the bounce and after each roll" {
+  tab = open_game()
+  tab.click(square("D2"))
+  wait(6s)
+  var shown = List<List<Text>>()
+  for frame in Onlooker.sees.calls {
+    numbers = frame.args.words.map(word => word.text).filter(text => text.to_int() is not none)
+    if shown.last() != numbers { shown.push(numbers) }
+  }
+
+  // The three heaviest have pillows, so their chances to roll change nothing.
+  turn = flop_onto(nights[0].bed(), at("D2")) else panic("the flop was refused")
+  beds = [turn.before] + turn.stages[3..]
+  expect shown == beds.map(bed => {
+    grid.all_squares().map(place => "{bed.sag_at(place)}")
+      + bed.sleepers.map(sleeper => "{sleeper.bumps_left}")
+  })
+}
