@@ -1,5 +1,7 @@
 // These read the canvas back. Each point is in the picture's own 800 by 730 units.
-import test_tabs { BrowserTab, wait }
+import test_tabs { BrowserTab, css, wait }
+import ./nights { nights }
+import ./surface { surface_of }
 import ./tab { choose_night, flop, open_game, painted, square }
 
 with test_tabs
@@ -18,6 +20,7 @@ const cat_coat = (240, 138, 60)
 const roll_arrow = (125, 255, 196)
 const warning = (213, 41, 63)
 const bounce_arrow = (255, 138, 92)
+const blanket_dot = (184, 69, 92)
 const gold = (255, 211, 122)
 
 // The sheet is blue all over, and the blanket's first and fifth patches are salmon.
@@ -69,6 +72,38 @@ test "a forecast draws the cat's roll toward the square that she would go to" {
   wait(1s)
   expect not has_color(tab, 150.0, 265, 295, roll_arrow)
     and has_color(tab, 101.0, 215, 240, roll_arrow)
+}
+
+// Whether the dotted outline starts here, where four squares meet. Its first dot is at its top
+// left.
+fn has_dot(tab: BrowserTab, night: Int, column: Int, row: Int) -> Bool {
+  at = surface_of(nights[night - 1].bed()).point(F64(column), F64(row))
+  color = painted(tab, at.x, at.y)
+  (color.r, color.g, color.b) == blanket_dot
+}
+
+test "a forecast outlines the blanket where the last roll would leave it" {
+  tab = open_game()
+
+  // The three heaviest stay put. Then the dog and Otis each drag it up a row.
+  expect not has_dot(tab, 1, 1, 0)
+  tab.hover(square("D2"))
+  wait(1s)
+  expect has_dot(tab, 1, 1, 0)
+
+  // Otis drags it left, and then the cat drags it back.
+  tab.hover(square("A5"))
+  wait(1s)
+  expect not has_dot(tab, 1, 0, 2)
+
+  // Only the cat, who rolls last, moves it here.
+  choose_night(tab, 4)
+  tab.hover(css("h1"))
+  wait(1s)
+  expect not has_dot(tab, 4, 1, 1)
+  tab.hover(square("D2"))
+  wait(1s)
+  expect has_dot(tab, 4, 1, 1) and not has_dot(tab, 4, 1, 0)
 }
 
 test "a forecast warns of a flop that would wake someone" {
