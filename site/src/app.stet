@@ -26,6 +26,10 @@ claim never uses undo.History.redo
 // Pointing, hints and the animation can't make a flop. Only pressing a square does.
 claim never uses session.flop except [squares.finish_press]
 
+// Nor can they undo one or start a night, which takes a key or one of these views' buttons.
+claim never uses session.take_back except [obey, Controls, Ending]
+claim never uses session.start_night except [obey, Controls, Ending, Calendar]
+
 // Nothing else is saved in the browser.
 claim never uses Storage.set except [scorebook.save_if_won, sound.toggle]
 

@@ -81,6 +81,10 @@ pub fn take_back() {
 }
 
 pub fn give_hint() {
+  // A hint is asked for by a key or a button too, so app.stet's claims would allow these.
+  claim never uses session.take_back
+  claim never uses session.start_night
+
   if not @can_hint { return }
   playback.skip()
   hint = hints.hint_for(@game)
