@@ -6,7 +6,7 @@ and without waking anyone. There are fourteen nights, and your best scores are k
 
 Point at an empty square to see what a flop would do, and click to make it. On a touch screen, tap
 once to look and again to flop. With a keyboard, Tab to the bed and use the arrows and Enter. Undo
-and hints cost nothing.
+and hints cost nothing, and Undo goes back up to 1,000 flops.
 
     stet run --watch    # serves it at http://127.0.0.1:8080
     stet test           # the page tests need Chromium
@@ -34,33 +34,78 @@ marked squares: the gold pillow and the one below it.
 
 ## What's proved
 
-These hold for every bed and every flop that runs to its end.
+These hold for every bed and every flop, in code that runs to its end. Nothing proves that it never
+panics.
+
+**The rules**
 
 - The sag at a square is the whole-number sum of every sleeper's effect, as given above.
 - Nobody shares a square.
-- A flight goes straight away from the flop, and is cut short only by the edge or a sleeper.
-- A sleeper rolls only to their lowest free neighbor, only downhill, and at most once in a flop. If
-  they're asleep, have no pillow and have a lower free neighbor, they do roll.
-- Each roll moves the blanket the same way, unless it would leave the bed.
+- A flight goes straight away from the flop, never passes over anybody, and is cut short only by the
+  edge or a sleeper.
+- A sleeper is bumped just when they're beside the flop or someone flies into them, and they aren't
+  under the blanket.
 - A flop takes one from the number of each sleeper that it bumps, and nothing from anyone else. Nobody
   wakes whose number was above one, who was under the blanket, or who lay more than three squares away.
+- A sleeper rolls only to their lowest free neighbor, only downhill, and at most once in a flop. If
+  they're asleep, have no pillow and have a lower free neighbor, they do roll.
+- The rolls go one at a time, heaviest first. Ties go up, then left, right and down.
+- Each roll moves the blanket the same way, unless it would leave the bed.
 - A flop is refused just when its square is taken or the night is over, and then changes nothing.
 - A night is won just when everyone is asleep on a pillow and your space is empty.
-- Recording a score keeps the better one, and leaves other nights' scores alone.
 
-Those claims share a few small definitions with the code, which are only tested: the distance between
-squares, which squares are free, which are around a flop, and which the blanket covers.
+The helpers that these claims share with the code, such as the distance between squares and which are
+free, around a flop or under the blanket, have claims of their own. Each sleeper's weight and bounce
+are taken from the table in family.stet, whose numbers are only tested.
+
+**The page's game**
+
+- The bed is always just what the counted flops make of the night's first bed.
+- A flop adds the square that it's given, and an undo straight afterward brings back the game as it
+  was. Starting a night leaves no flops and nothing to undo. Undoing several in a row is only tested.
+- Only session.stet can change the game, and it holds just those three changes. No handler can come by
+  a new game in another way, though a function added to that file could put back an old copy.
+- Only pressing a square can make a flop. Pointing, the animation and hints never make one, undo one or
+  start a night. Which key or button does what is only tested.
+- A score is recorded only for a game that's won, under that night, and as the number of flops that won
+  it. The better score is kept, and other nights' are left alone. That a win does get saved and read
+  back is only tested, and a score that's been edited by hand in the browser is believed.
+
+**The picture**
+
+- Each sleeper's number is written once, and is the bumps that they have left in the bed that's shown,
+  in the middle of a flop too.
+- Each square's sag is written once, and is that bed's sag there.
+- A forecast's arrows run from where each sleeper lies, to where its flop would land them, to where
+  they'd roll. It tags just those whose number would change, says "wakes!" just for those who'd wake,
+  and outlines the blanket where the last roll would leave it, if that's somewhere new.
+
+These stop at the text and the places that are handed to the functions that write, draw an arrow or
+trace an outline. What those put on the canvas is only tested. So is which bed and which flop the stage
+hands to the painter, and where a number sits. The claims about the page rely on Stet's model of pages,
+which is experimental.
+
+## What's checked as it's built or run
+
+- The nights' sketches are read as the page is built. One that's too big, or has no pillow for you,
+  stops the build.
+- That a hint isn't asked for on a night that's won is checked on every call.
 
 ## What's only tested
 
-- The order of the rolls, and how ties are broken. Random games are compared with a second, plain
+- Random games, on the nights and on beds that are dealt at random, are compared with a second, plain
   version of all the rules.
 - Every night can be won at par, and an exhaustive search finds no shorter way.
 - Following the hints wins, in as many flops as they promise. They look only three flops ahead once
   you've left the stored solution, so they may send you back from a bed that could still be won.
 - The animation joins up, and ends at the real bed.
-- The page: pointer, touch and keys, the goals, stars and saving, and samples of what the canvas shows.
-  Most of the artwork was only checked by eye. The sounds run in the tests, but nobody has heard them.
+- Every number and tag on the canvas is read back, with its place, before each flop of each night's
+  solution. The tests hear that from the pen, through paint/onlooker.stet, and not from the pixels.
+- Pixels are sampled for two sags' digits, one sleeper's number, the arrows, the blanket and its
+  outline. The rest of the artwork, with a forecast's faces, was mostly checked by eye.
+- The page: pointer, touch and keys, the goals, stars and saving. Runs of flops, undos, hints and
+  restarts are compared with a plain stack of beds. The sounds run in the tests, but nobody has heard
+  them.
 
 ## The code
 
@@ -71,7 +116,7 @@ It's all in site/src.
 | Rules | grid, family, bed, bounce, roll, turn, game, scores |
 | Puzzles | nights, night, sketch, search, hints |
 | From a bed to a picture | surface, scene, replay, paint/ |
-| State | play, playback, sound |
+| State | session, scorebook, play, playback, sound |
 | Views and their text | app, stage, squares, panel, roster, ending, calendar, help, commands, words |
 
 The page uses Stet's look, icons, dialog, shortcuts and undo. It leaves out four parts that might
