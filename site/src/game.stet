@@ -41,3 +41,14 @@ pub fn Game.flop(edit self, square: Square) -> Turn? {
   @flops.push(square)
   turn
 }
+
+// A game that has been won. Nothing else can be scored.
+pub type Win { pub readonly game: Game }
+  claim @game.bed.outcome() == :settled
+
+pub fn Game.win(self) -> Win? {
+  claim (result is none) == (@bed.outcome() != :settled)
+  claim if result is some(win) { win.game == self }
+
+  if @bed.outcome() == :settled { Win { game: self } } else { none }
+}

@@ -7,5 +7,6 @@ live saved = storage.slot("mattress-scores", Scores())
 pub live scores = @saved.value
 
 pub fn save_if_won(game: Game) {
-  if game.bed.outcome() == :settled { @saved.change(it => it.record(game)) }
+  win = game.win() else return
+  @saved.change(it => it.record(win))
 }

@@ -1,5 +1,5 @@
 import json { Json }
-import ./game { Game }
+import ./game { Win }
 import ./night { Night }
 import ./nights { nights }
 
@@ -15,13 +15,13 @@ pub Scores is Json
 pub fn Scores.new() -> Scores { Scores {} }
 
 // A Game's flops always lead to its bed, so the score is that of a real win.
-pub fn Scores.record(edit self, game: Game) {
-  proved require game.bed.outcome() == :settled
-  spec won = nights[game.index].title
-  claim @best.get(won) == min(game.flops.size, (old @best).get(won) else game.flops.size)
+pub fn Scores.record(edit self, win: Win) {
+  spec won = nights[win.game.index].title
+  spec made = win.game.flops.size
+  claim @best.get(won) == min(made, (old @best).get(won) else made)
   claim every other: Text { other == won or @best.get(other) == (old @best).get(other) }
 
-  (title, flops) = (game.night().title, game.flops.size)
+  (title, flops) = (win.game.night().title, win.game.flops.size)
   @best[title] = min(flops, @best.get(title) else flops)
 }
 
