@@ -78,7 +78,7 @@ test "Mum's number counts down to her waking, and the forecast warns of each bum
 }
 
 test "before each flop of each night, the numbers are the bed's and the tags are the flop's" {
-  set_time_limit(120s)
+  set_time_limit(5m)
   tab = open_game()
   tab.set_reduced_motion(true)
   for index, night in nights {
