@@ -1,9 +1,18 @@
 // Steps and questions that the page tests share.
-import test_tabs { BrowserTab, TestColor, css, open_tab, wait }
+import test_tabs { BrowserTab, TestColor, css, open_blank_tab, open_tab, wait }
 
 // Few frames are drawn, so that waiting is quick.
 pub fn open_game() -> BrowserTab {
   tab = open_tab("/")
+  tab.set_frame_rate(5)
+  tab
+}
+
+// The window has this size before the page loads.
+pub fn open_game_in(width: Int, height: Int, pixel_ratio: F64 = 1.0) -> BrowserTab {
+  tab = open_blank_tab()
+  tab.resize(width, height, pixel_ratio: pixel_ratio)
+  tab.visit("/")
   tab.set_frame_rate(5)
   tab
 }
