@@ -14,3 +14,14 @@ fn shows_whole_bed(tab: BrowserTab) -> Bool {
 test "the whole bed is painted when it's 300 pixels wide, as a new canvas already is" {
   expect shows_whole_bed(open_game_in(732, 412))
 }
+
+// Beside the panel, the bed is 432 pixels narrower than the window. A ratio under 1 is a page
+// that's zoomed out.
+test "the whole bed is painted at each size and zoom, and again after the window changes" {
+  set_time_limit(120s)
+  (width, ratio) = each((240, 1.25), (400, 0.75), (600, 0.5), (333, 3.0))
+  tab = open_game_in(432 + width, 640, pixel_ratio: ratio)
+  expect shows_whole_bed(tab)
+  tab.resize(360, 740, pixel_ratio: 2.0)
+  expect shows_whole_bed(tab)
+}
