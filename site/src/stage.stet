@@ -12,9 +12,9 @@ import ./surface { picture_height, picture_width }
 // Gives the canvas one pixel for each of the screen's, so that lines are sharp.
 fn fit_to_screen(canvas: HTMLCanvasElement) {
   width = (F64(canvas.client_width) * min(window.device_pixel_ratio, 2.0)).to_int_clamped(1, 4000)
-  if canvas.width == width { return }
-  canvas.width = width
-  canvas.height = (F64(width) * picture_height / picture_width).round()
+  height = (F64(width) * picture_height / picture_width).round().to_int_clamped(1, 4000)
+  if canvas.width != width { canvas.width = width }
+  if canvas.height != height { canvas.height = height }
 }
 
 fn current_scene() -> Scene {
