@@ -1,6 +1,6 @@
 // These try the picture in windows of different sizes.
-import test_tabs { BrowserTab, TestColor, wait }
-import ./tab { open_game_in, painted }
+import test_tabs { BrowserTab, TestColor, css, wait }
+import ./tab { choose_night, flop, open_game_in, painted, square }
 
 with test_tabs
 
@@ -24,4 +24,12 @@ test "the whole bed is painted at each size and zoom, and again after the window
   expect shows_whole_bed(tab)
   tab.resize(360, 740, pixel_ratio: 2.0)
   expect shows_whole_bed(tab)
+}
+
+test "on a phone that's held sideways, the banner doesn't hide whoever woke" {
+  tab = open_game_in(844, 390)
+  choose_night(tab, 2)
+  flop(tab, "G5 G5")
+  expect tab.is_visible("You woke Mum!")
+  expect not tab.bounding_box(css(".ending")).overlaps(tab.bounding_box(square("F5")))
 }
