@@ -1,6 +1,6 @@
 // These try the picture in windows of different sizes.
 import test_tabs { BrowserTab, TestColor, css, wait }
-import ./tab { choose_night, flop, open_game_in, painted, square }
+import ./tab { choose_night, flop, open_game, open_game_in, painted, square }
 
 with test_tabs
 
@@ -32,4 +32,31 @@ test "on a phone that's held sideways, the banner doesn't hide whoever woke" {
   flop(tab, "G5 G5")
   expect tab.is_visible("You woke Mum!")
   expect not tab.bounding_box(css(".ending")).overlaps(tab.bounding_box(square("F5")))
+}
+
+// Phones, tablets and laptops, on both sides of each width at which the layout changes.
+const windows = [
+  (320, 568), (390, 844), (568, 320), (641, 360), (667, 375), (844, 390), (768, 1024), (900, 1200),
+  (1024, 600), (1280, 800),
+]
+
+test "in any window, a banner leaves every square showing, and holds its button in sight" {
+  set_time_limit(5m)
+  tab = open_game()
+  tab.set_reduced_motion(true)
+
+  // These are a loss, a win, and the last night's win, which has the longest button.
+  (night, first_flops, last_flop) =
+    each((2, "G5", "G5"), (3, "A3", "E2"), (14, "D1 C5 D2 D3", "D1"))
+  choose_night(tab, night)
+  for name in first_flops.words() { tab.click(square(name)) }
+  for (width, height) in windows {
+    tab.resize(width, height)
+    tab.press_in(square(last_flop), "enter")
+    (banner, button) = (tab.bounding_box(css(".ending")), tab.bounding_box(css(".ending button")))
+    expect not tab.bounding_boxes(css(".squares button")).any(it => it.overlaps(banner))
+    expect banner.x < button.x and button.x + button.width < banner.x + banner.width <= F64(width)
+    expect 0.0 < button.y + button.height / 2.0 < F64(height)
+    tab.press("u")
+  }
 }
