@@ -1,7 +1,9 @@
+/* It hangs from the footboard, so that it hides no square however tall it gets. */
 .ending {
-  position: absolute;
-  inset: auto 6% 1%;
+  position: relative;
+  margin: -11% 6% 0;
   display: flex;
+  flex-wrap: wrap;
   align-items: center;
   justify-content: space-between;
   gap: 0.75rem;
@@ -11,6 +13,8 @@
   background: var(--dusk);
   box-shadow: 0 0.5rem 2rem rgb(0 0 0 / 0.5);
 }
+
+.ending > div { flex: 1 1 9rem; }
 
 .lost { border-color: #ff8a96; }
 
@@ -34,12 +38,9 @@ button { flex: none; }
   from { opacity: 0; }
 }
 
-/* On a phone it hangs below the bed, so that it doesn't hide the bottom row. */
 @media (max-width: 40rem) {
   .ending {
-    position: relative;
-    inset: auto;
-    margin: -11% 0.6rem 0;
+    margin-inline: 0.6rem;
     padding: 0.6rem 0.8rem;
   }
 }
