@@ -2,7 +2,7 @@
 import test_tabs { BrowserTab, css, wait }
 import ./nights { nights }
 import ./surface { surface_of }
-import ./tab { choose_night, flop, open_game, painted, square }
+import ./tab { choose_night, flop, open_game, open_game_in, painted, square }
 
 with test_tabs
 
@@ -21,6 +21,7 @@ const roll_arrow = (125, 255, 196)
 const warning = (213, 41, 63)
 const bounce_arrow = (255, 138, 92)
 const blanket_dot = (184, 69, 92)
+const ink = (43, 33, 64)
 const gold = (255, 211, 122)
 
 // The sheet is blue all over, and the blanket's first and fifth patches are salmon.
@@ -115,6 +116,15 @@ test "a forecast warns of a flop that would wake someone" {
   tab.hover(square("B4"))
   wait(1s)
   expect not has_color(tab, 160.0, 220, 250, warning)
+}
+
+test "on a phone, the warning that Pip would wake doesn't hide the number above Dad" {
+  tab = open_game_in(390, 640, pixel_ratio: 2.0)
+  flop(tab, "F2")
+  expect has_color(tab, 339.0, 144, 154, ink)
+  tab.hover(square("D2"))
+  wait(1s)
+  expect has_color(tab, 339.0, 144, 154, ink)
 }
 
 test "the number above Mum turns red when one more bump would wake her" {
