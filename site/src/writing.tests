@@ -1,12 +1,13 @@
 // These read back what the pen writes on the canvas, and where.
-import test_tabs { BrowserTab, css, wait }
+import random
+import test_tabs { BoundingBox, BrowserTab, css, wait }
 import ./bed { Bed }
 import ./grid { Square }
 import ./helpers { at }
 import ./nights { nights }
 import ./paint/onlooker { Nobody, Onlooker, Word }
 import ./surface { Point, surface_of }
-import ./tab { choose_night, open_game, square }
+import ./tab { choose_night, open_game, open_game_in, square }
 import ./turn { flop_onto }
 
 with test_tabs, Onlooker = Nobody {}
@@ -16,9 +17,11 @@ fn read_picture(tab: BrowserTab) -> List<Word> {
   wait(200ms)
   scale = 800.0 / tab.bounding_box(css(".picture canvas")).width
   frame = Onlooker.sees.calls.last() else panic("nothing has been painted")
-  frame.args.words
-    .filter(word => word.text != "YOU")
-    .map(word => Word { text: word.text, at: Point { x: word.at.x * scale, y: word.at.y * scale } })
+  frame.args.words.filter(word => word.text != "YOU").map(word => Word {
+    text: word.text,
+    at: Point { x: word.at.x * scale, y: word.at.y * scale },
+    size: word.size * scale,
+  })
 }
 
 // What's written near a spot in a square, which is given as shares of its width and height.
@@ -118,4 +121,47 @@ test "while a flop plays, the numbers change at the bounce and after each roll" 
     grid.all_squares().map(place => "{bed.sag_at(place)}")
       + bed.sleepers.map(sleeper => "{sleeper.bumps_left}")
   })
+}
+
+// The room that a word takes in a wide, bold font.
+fn box_of(word: Word) -> BoundingBox {
+  (width, height) = (0.65 * word.size * F64(word.text.char_count()), word.size)
+  BoundingBox { x: word.at.x - width / 2.0, y: word.at.y - height / 2.0, width, height }
+}
+
+fn overlapping(words: [Word]) -> List<Text> {
+  var pairs = List<Text>()
+  for later, word in words {
+    for earlier in words[..later] {
+      if box_of(word).overlaps(box_of(earlier)) { pairs.push("{word.text} over {earlier.text}") }
+    }
+  }
+
+  pairs
+}
+
+test "no number or tag is written over another, as random flops heap the family up and wake them" {
+  set_time_limit(5m)
+  tab = open_game_in(each(390, 1280), 800)
+  tab.set_reduced_motion(true)
+  var dice = random.new(1), warnings = 0
+  for index, night in nights {
+    choose_night(tab, index + 1)
+    var bed = night.bed()
+    for _ in 0..4 {
+      var turns = grid.all_squares().filter_map(place => flop_onto(bed, place))
+      dice.shuffle(edit turns)
+      turn = turns.first_where(it => it.bumped().size >= 2) else break
+      tab.hover(square(turn.flop.name()))
+      words = read_picture(tab)
+      expect words.size == 35 + 7 + turn.bumped().size
+      expect overlapping(words) == []
+      warnings += words.count(word => word.text == "wakes!")
+      tab.press_in(square(turn.flop.name()), "enter")
+      tab.hover(css("h1"))
+      bed = turn.after()
+    }
+  }
+
+  expect warnings >= 10
 }

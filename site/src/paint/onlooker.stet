@@ -2,8 +2,8 @@
 // page has nobody looking on, and a test puts itself in that place.
 import ../surface { Point }
 
-// `at` is the middle of the text, in the canvas's pixels.
-pub data Word { text: Text, at: Point }
+// `at` is the middle of the text and `size` is its font's, both in the canvas's pixels.
+pub data Word { text: Text, at: Point, size: F64 }
 
 // It's told once a frame, since each call that goes to a test is slow.
 pub port Onlooker {

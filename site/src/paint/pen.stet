@@ -61,8 +61,10 @@ pub fn write(
 
   pen.fill_style = color
   pen.fill_text(text, x, y)
-  at = pen.get_transform().transform_point(x: x, y: y)
-  onlooker.note(Word { text, at: Point { x: at.x, y: at.y } })
+  transform = pen.get_transform()
+  at = transform.transform_point(x: x, y: y)
+  scale = transform.a.hypot(transform.b)
+  onlooker.note(Word { text, at: Point { x: at.x, y: at.y }, size: size * scale })
 }
 
 // Runs `draw` with the origin moved to the point, and then puts the pen back as it was.
