@@ -112,10 +112,10 @@ test "a forecast warns of a flop that would wake someone" {
   choose_night(tab, 8)
   tab.hover(square("B3"))
   wait(1s)
-  expect has_color(tab, 160.0, 220, 250, warning)
+  expect has_color(tab, 170.0, 275, 305, warning)
   tab.hover(square("B4"))
   wait(1s)
-  expect not has_color(tab, 160.0, 220, 250, warning)
+  expect not has_color(tab, 170.0, 275, 305, warning)
 }
 
 test "on a phone, the warning that Pip would wake doesn't hide the number above Dad" {

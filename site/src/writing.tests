@@ -35,12 +35,14 @@ fn sags(words: [Word], bed: Bed) -> List<Text> {
   grid.all_squares().map(place => written_in(words, bed, place, 0.18, 0.84))
 }
 
-// The writing over each sleeper's head, heaviest first. A tag comes after the number.
-fn over_heads(words: [Word], bed: Bed) -> List<Text> {
+// The number over each sleeper's head, heaviest first, and then any tag that's on their chest.
+fn on_sleepers(words: [Word], bed: Bed) -> List<Text> {
   bed.sleepers.map(sleeper => {
     body = surface_of(bed).at(surface.middle_of(sleeper.square))
-    above = words.filter(it => -26.0 < it.at.x - body.x < 40.0 and -56.0 < it.at.y - body.y < -35.0)
-    above.map(word => word.text).join(" ")
+    above = words.filter(it => 10.0 < it.at.x - body.x < 40.0 and -56.0 < it.at.y - body.y < -35.0)
+    on_chest =
+      words.filter(it => (it.at.x - body.x).abs() < 5.0 and (it.at.y - body.y).abs() < 22.0)
+    (above + on_chest).map(word => word.text).join(" ")
   })
 }
 
@@ -59,7 +61,7 @@ test "the first night shows each square's sag, and each sleeper's bumps" {
     "1 0 9 10 7 0 3",
     "0 5 10 15 10 5 0",
   ]
-  expect over_heads(words, bed) == ["4", "2", "5", "3", "3", "2", "3"]
+  expect on_sleepers(words, bed) == ["4", "2", "5", "3", "3", "2", "3"]
   expect words.size == 35 + 7
 }
 
@@ -71,12 +73,12 @@ test "Mum's number counts down to her waking, and the forecast warns of each bum
   for _ in 0..2 {
     tab.hover(css("h1"))
     tab.hover(square("G5"))
-    seen.push(over_heads(read_picture(tab), bed)[1])
+    seen.push(on_sleepers(read_picture(tab), bed)[1])
     tab.click(square("G5"))
     bed = played(bed, "G5")
   }
 
-  seen.push(over_heads(read_picture(tab), bed)[1])
+  seen.push(on_sleepers(read_picture(tab), bed)[1])
   expect seen == ["2 −1", "1 wakes!", "0"] and tab.is_visible("You woke Mum!")
 }
 
@@ -96,7 +98,7 @@ test "before each flop of each night, the numbers are the bed's and the tags are
         expected.push("{was.bumps_left}{if is_bumped { " −1" } else { "" }}")
       }
 
-      expect over_heads(words, bed) == expected
+      expect on_sleepers(words, bed) == expected
       expect sags(words, bed) == grid.all_squares().map(place => "{bed.sag_at(place)}")
       tab.click(square(name))
       bed = after

@@ -1,6 +1,6 @@
 // Shows what a flop would do, before it's made.
 import browser
-import ./mattress { outline }
+import ./mattress { corner_of, outline }
 import ./pen { disc, glow, ink, line, placed, shape, write }
 import ./sleepers
 import ../bed { Sleeper, blanket_columns, blanket_rows }
@@ -122,7 +122,7 @@ fn draw_arrow(pen: CanvasRenderingContext2D, from: Point, to: Point, arch: F64, 
   })
 }
 
-// A tag goes beside the number of each sleeper who would be bumped.
+// A tag goes on each sleeper who would be bumped, between their number and their square's sag.
 pub fn draw_bumps(pen: CanvasRenderingContext2D, scene: Scene, turn: Turn, size: F64) {
   claim draw_tag.calls.size == scene.figures.size
   claim before draw_tag(_, figure, now) {
@@ -149,14 +149,14 @@ fn draw_tag(
 
   if now.bumps_left == figure.bumps_left { return }
   (text, width, color, text_color) = if now.is_awake() {
-    ("wakes!", 48.0, "#d5293f", "white")
+    ("wakes!", 42.0, "#d5293f", "white")
   } else {
     ("−1", 12.0, "#ffe3a8", ink)
   }
 
-  at = sleepers.above(figure, surface)
-  placed(pen, at.x, at.y, size: size, () => {
-    line(pen, "M-26 0 h{-width}", color, 22.0)
-    write(pen, text, -26.0 - width / 2.0, 0.5, 15.0, text_color)
+  (middle, sag) = (surface.at(figure.spot), corner_of(figure.spot, surface))
+  placed(pen, middle.x, sag.y - 22.0 * size, size: size, () => {
+    line(pen, "M{-width / 2.0} 0 h{width}", color, 20.0)
+    write(pen, text, 0.0, 0.5, 14.0, text_color)
   })
 }

@@ -3,7 +3,7 @@ import browser
 import ./pen { disc, glow, ink, line, shape, write }
 import ../bed { Bed }
 import ../grid { Square, columns, rows }
-import ../surface { Point, Surface, mix }
+import ../surface { Point, Spot, Surface, middle_of, mix }
 
 // The sag at which the sheet is as dark as it gets.
 const darkest_sag = 50.0
@@ -81,8 +81,9 @@ fn curve(from: Point, middle: Point, to: Point) -> Text {
 
 fn in_path(point: Point) -> Text { "{point.x.to_fixed(1)} {point.y.to_fixed(1)}" }
 
-fn corner_of(square: Square, surface: Surface) -> Point {
-  surface.point(F64(square.column) + 0.18, F64(square.row) + 0.84)
+// Where the sag is written, in the square that has this middle.
+pub fn corner_of(middle: Spot, surface: Surface) -> Point {
+  surface.point(middle.x - 0.32, middle.y + 0.34)
 }
 
 // Each square's sag is written in its bottom left corner.
@@ -90,14 +91,15 @@ pub fn draw_sag_numbers(pen: CanvasRenderingContext2D, surface: Surface, bed: Be
   claim write.calls.size == 35
   claim before write(_, text, x, y) {
     square = grid.all_squares()[write.calls.size]
-    text == "{bed.sag_at(square)}" and identical(Point { x, y }, corner_of(square, surface))
+    text == "{bed.sag_at(square)}"
+      and identical(Point { x, y }, corner_of(middle_of(square), surface))
   }
 
   for done, square in grid.all_squares() {
     invariant write.calls.size == done
 
     sag = bed.sag_at(square)
-    corner = corner_of(square, surface)
+    corner = corner_of(middle_of(square), surface)
     is_dark = sag >= dark_sag and not bed.blanket.covers(square)
     (color, halo) = if is_dark { ("white", "#3c3a78") } else { (ink, "rgb(225 232 250 / 0.55)") }
     write(pen, "{sag}", corner.x, corner.y, size, color, halo: halo)

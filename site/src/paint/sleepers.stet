@@ -76,7 +76,7 @@ pub fn draw_portrait(pen: CanvasRenderingContext2D, who: Member, mood: Mood, bre
 }
 
 // Where the number of bumps is shown.
-pub fn above(figure: Figure, surface: Surface) -> Point {
+fn above(figure: Figure, surface: Surface) -> Point {
   at = surface.at(figure.spot)
   Point { x: at.x + 26.0, y: at.y - figure.lift - 22.0 - 26.0 * size_of(figure.who) }
 }
