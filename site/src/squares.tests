@@ -57,6 +57,15 @@ test "pressing on one square and letting go on another doesn't flop" {
   expect score(tab) == "0 flops Par 1"
 }
 
+test "a click on the edge of a square that's pulled toward Dad is a flop on that square" {
+  tab = open_game()
+  scale = tab.bounding_box(css(".squares")).width / 800.0
+  tab.point_at(css(".squares"), 250.0 * scale, 185.0 * scale)
+  tab.pointer_down()
+  tab.pointer_up()
+  expect tab.is_focused(square("B1")) and score(tab) == "1 flop Par 1"
+}
+
 test "holding Enter down is one flop" {
   tab = open_game()
   tab.focus(square("A5"))
