@@ -1,5 +1,7 @@
 import test_tabs { BrowserTab, css, wait }
-import ./tab { news, open_game, painted, score, square }
+import ./grid
+import ./nights { nights }
+import ./tab { choose_night, news, open_game, painted, score, square }
 
 with test_tabs
 
@@ -64,6 +66,25 @@ test "a click on the edge of a square that's pulled toward Dad is a flop on that
   tab.pointer_down()
   tab.pointer_up()
   expect tab.is_focused(square("B1")) and score(tab) == "1 flop Par 1"
+}
+
+test "on every night, near each edge of a painted square, the only button is that square's" {
+  set_time_limit(120s)
+  tab = open_game()
+  for index, night in nights {
+    choose_night(tab, index + 1)
+    canvas = tab.bounding_box(css(".picture canvas"))
+    buttons = tab.bounding_boxes(css(".squares button"))
+    (sheet, scale) = (surface_of(night.bed()), canvas.width / 800.0)
+    for i, place in grid.all_squares() {
+      for (across, down) in [(0.03, 0.5), (0.97, 0.5), (0.5, 0.03), (0.5, 0.97)] {
+        point = sheet.point(F64(place.column) + across, F64(place.row) + down)
+        (x, y) = (canvas.x + point.x * scale, canvas.y + point.y * scale)
+        under = buttons.filter(it => it.x < x < it.x + it.width and it.y < y < it.y + it.height)
+        expect under == [buttons[i]]
+      }
+    }
+  }
 }
 
 test "holding Enter down is one flop" {
