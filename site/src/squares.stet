@@ -2,7 +2,7 @@
 // readers alike.
 import ./grid { Direction, Square }
 import ./play
-import ./surface { Surface, picture_height, picture_width, square_width, surface_of }
+import ./surface { Spot, Surface, middle_of, picture_height, picture_width, surface_of }
 import ./words
 
 // The one square that Tab stops at. The arrow keys move it.
@@ -51,11 +51,11 @@ pub view Squares() {
   </div>
 }
 
-// A button sinks with its square, so that a press lands where it seems to.
+// A button moves with its square, so that a press lands where it seems to.
 view SquareButton(square: Square, sheet: Surface) {
-  top = sheet.point(F64(square.column) + 0.5, F64(square.row)).y
-  bottom = sheet.point(F64(square.column) + 0.5, F64(square.row) + 1.0).y
-  left = surface.left + F64(square.column) * square_width
+  Spot { x, y } = middle_of(square)
+  (top, bottom) = (sheet.point(x, y - 0.5).y, sheet.point(x, y + 0.5).y)
+  (left, right) = (sheet.point(x - 0.5, y).x, sheet.point(x + 0.5, y).x)
 
   <button
     id="square-{square.name()}"
@@ -64,7 +64,7 @@ view SquareButton(square: Square, sheet: Surface) {
     aria-label={words.describe_square(play.game.bed, square)}
     tabindex={if square == @cursor { 0 } else { -1 }}
     style.left="{100.0 * left / picture_width}%"
-    style.width="{100.0 * square_width / picture_width}%"
+    style.width="{100.0 * (right - left) / picture_width}%"
     style.top="{100.0 * top / picture_height}%"
     style.height="{100.0 * (bottom - top) / picture_height}%"
     on.focus={

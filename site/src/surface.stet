@@ -7,10 +7,10 @@ pub const picture_width = 800.0
 pub const picture_height = 730.0
 
 // Where the mattress would be if nobody were on it.
-pub const left = 43.0
-pub const top = 122.0
-pub const square_width = 102.0
-pub const square_height = 98.0
+const left = 43.0
+const top = 122.0
+const square_width = 102.0
+const square_height = 98.0
 
 // How far each unit of sag moves the sheet down the picture, and each unit of slope pulls it in.
 const droop = 0.75
