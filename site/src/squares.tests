@@ -41,6 +41,14 @@ test "a finger aims with one tap, and flops with a second on the same square" {
   expect score(tab) == "1 flop Par 1"
 }
 
+test "the page stops asking for a second tap once the aim has gone" {
+  tab = open_game()
+  tab.tap(square("A5"))
+  tab.tap("Sound")
+  expect not is_aimed_at_a5(tab)
+  expect news(tab).starts_with("Pick an empty square to flop on.")
+}
+
 test "a touch that's interrupted does nothing, and the keyboard still flops at once" {
   tab = open_game()
   tab.finger_down(square("A5"), 20.0, 20.0)
