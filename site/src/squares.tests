@@ -49,6 +49,31 @@ test "the page stops asking for a second tap once the aim has gone" {
   expect news(tab).starts_with("Pick an empty square to flop on.")
 }
 
+test "whatever comes between two taps, the second flops just when the page says that it will" {
+  set_time_limit(120s)
+  tab = open_game()
+  tab.set_reduced_motion(true)
+  for step in 0..9 {
+    tab.tap(square("A5"))
+    match step {
+      0 => wait(5s)
+      1 => tab.tap(css("h1"))
+      2 => tab.tap("Hint")
+      3 => tab.tap(square("B5"))
+      4 => tab.tap(square("C1"))
+      5 => choose_night(tab, 1)
+      6 => tab.press("m")
+      7 => tab.press("up")
+      else => tab.hover(square("G5"))
+    }
+
+    is_promised = news(tab) == "Tap A5 again to flop there."
+    tab.tap(square("A5"))
+    expect (score(tab) == "1 flop Par 1") == is_promised
+    tab.press("r")
+  }
+}
+
 test "a touch that's interrupted does nothing, and the keyboard still flops at once" {
   tab = open_game()
   tab.finger_down(square("A5"), 20.0, 20.0)
