@@ -26,7 +26,11 @@ pub live forecast = if playback.playing is none and @aim is some(square) {
   none
 }
 
-pub fn aim_at(square: Square?) { @aim = square }
+pub fn aim_at(square: Square?) {
+  // A second tap only flops while the aim is still on its square.
+  if @aim is some(was) and square != was and @news == words.tap_again(was) { @news = invitation }
+  @aim = square
+}
 
 // The square that the latest hint suggested, until the bed changes.
 pub var hinted: Square? = none
@@ -45,11 +49,7 @@ pub fn try_out(square: Square) {
   playback.skip()
   if @game.bed.outcome() != :unsettled { return }
   @aim = square
-  if @game.bed.is_free(square) {
-    @news = "Tap {square.name()} again to flop there."
-  } else {
-    flop(square)
-  }
+  if @game.bed.is_free(square) { @news = words.tap_again(square) } else { flop(square) }
 }
 
 // A press while the bed is still moving only hurries it along.

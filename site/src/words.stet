@@ -37,6 +37,8 @@ pub fn describe_turn(turn: Turn) -> Text {
   if sentences.is_empty() { "Nobody stirred." } else { sentences.join(" ") }
 }
 
+pub fn tap_again(square: Square) -> Text { "Tap {square.name()} again to flop there." }
+
 pub fn describe_hint(hint: Hint) -> Text {
   match hint {
     :flop(square, 1) => "Flop on the star, at {square.name()}. That will do it."
