@@ -1,3 +1,4 @@
+import ./helpers { at }
 import ./nights { nights }
 
 test "following the hints wins any night, after any flops, as soon as they promise" (
@@ -22,4 +23,10 @@ test "following the hints wins any night, after any flops, as soon as they promi
   }
 
   expect game.bed.outcome() == :settled
+}
+
+test "a hint goes on from A4 on the thirteenth night, which is as good as the stored first flop" {
+  var game = Game(12)
+  _ = game.flop(at("A4"))
+  expect hint_for(game) == :flop(at("B3"), 4)
 }
