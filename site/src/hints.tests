@@ -1,3 +1,4 @@
+import ./bed { Bed, Blanket, Sleeper }
 import ./helpers { at }
 import ./nights { nights }
 
@@ -29,4 +30,34 @@ test "a hint goes on from A4 on the thirteenth night, which is as good as the st
   var game = Game(12)
   _ = game.flop(at("A4"))
   expect hint_for(game) == :flop(at("B3"), 4)
+}
+
+// Tries every flop, and returns whether any leads to a win in just the flops that are left. If one
+// does, the hint has to be such a flop. `known` has the answers for the beds that have been tried.
+fn check_hints(
+  game: Game,
+  left: Int,
+  edit known: Map<(List<Sleeper>, Blanket, Int), Bool>,
+) -> Bool {
+  if left == 0 { return game.bed.outcome() == :settled }
+  key = (game.bed.sleepers, game.bed.blanket, left)
+  if known.get(key) is some(can_win) { return can_win }
+  var good = List<Hint>()
+  for square in grid.all_squares() {
+    var next = copy game
+    if next.flop(square) is not none and check_hints(next, left - 1, edit known) {
+      good.push(:flop(square, left))
+    }
+  }
+
+  if not good.is_empty() { expect good.has(hint_for(game)) }
+  known[key] = not good.is_empty()
+  not good.is_empty()
+}
+
+test "from every bed of every night that can still be won at par, the hint keeps to par" {
+  set_time_limit(10m)
+  game = Game(each(0..nights.size))
+  var known = Map<(List<Sleeper>, Blanket, Int), Bool>()
+  expect check_hints(game, game.night().par(), edit known)
 }
