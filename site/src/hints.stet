@@ -1,6 +1,8 @@
+import ./bed { Bed }
 import ./game { Game }
 import ./grid { Square }
 import ./search { shortest_route }
+import ./turn { flop_onto }
 
 // Searching any deeper would keep the page waiting for seconds.
 const search_depth = 3
@@ -8,16 +10,30 @@ const search_depth = 3
 // `flops_to_win` includes the flop that's suggested.
 pub type Hint = flop(square: Square, flops_to_win: Int) | go_back(flops: Int)
 
-// Follows the night's own solution while the player is on it. Otherwise it looks for a short way to
-// win, and failing that, sends them back to where they left the solution.
+// Follows the rest of the night's own solution if that wins from here, whichever flops came first.
+// Otherwise it looks for a short way to win, and failing that, sends the player back to where they
+// left the solution.
 pub fn hint_for(game: Game) -> Hint {
   require game.bed.outcome() != :settled
 
   solution = game.night().route()
+  if game.flops.size < solution.size {
+    rest = solution[game.flops.size..]
+    if is_won_by(game.bed, rest) { return :flop(rest[0], rest.size) }
+  }
+
+  if shortest_route(game.bed, search_depth) is some(route) { return :flop(route[0], route.size) }
+
   var shared = 0
   while shared < game.flops.size and solution.get(shared) == game.flops[shared] { shared += 1 }
-  if shared == game.flops.size { return :flop(solution[shared], solution.size - shared) }
+  :go_back(game.flops.size - shared)
+}
 
-  route = shortest_route(game.bed, search_depth) else return :go_back(game.flops.size - shared)
-  :flop(route[0], route.size)
+fn is_won_by(take bed: Bed, route: [Square]) -> Bool {
+  for square in route {
+    turn = flop_onto(bed, square) else return false
+    bed = turn.after()
+  }
+
+  bed.outcome() == :settled
 }
