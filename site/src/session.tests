@@ -1,9 +1,9 @@
 import random
-import test_tabs { BrowserTab }
+import test_tabs { BrowserTab, browser_only }
 import ./bed { Bed }
 import ./grid
 import ./nights { nights }
-import ./tab { choose_night, open_game, score, square }
+import ./tab { choose_night, open_game, open_game_in, score, square }
 import ./turn { flop_onto }
 import ./words
 
@@ -55,4 +55,17 @@ test "only a flop, an undo or starting a night changes the bed, as in a plain st
     expect score(tab) == "{(beds.size - 1).with_noun("flop", "flops")} Par {nights[night].par()}"
     expect tab.is_disabled("Undo") == (beds.size == 1)
   }
+}
+
+// This takes minutes, so only `stet test --browser` runs it.
+test "the first of 1,001 flops can still be taken back" {
+  browser_only()
+  set_time_limit(20m)
+  tab = open_game_in(320, 480, pixel_ratio: 0.5)
+  tab.set_reduced_motion(true)
+  tab.focus(square("A5"))
+  for _ in 0..1001 { tab.press("enter") }
+  expect score(tab) == "1,001 flops Par 1"
+  for _ in 0..1001 { tab.press("u") }
+  expect score(tab) == "0 flops Par 1"
 }
