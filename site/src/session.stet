@@ -40,6 +40,9 @@ pub fn flop(square: Square) -> Turn? {
 
 // Returns false if there's no flop to take back.
 pub fn take_back() -> Bool {
+  spec was = old @game
+  claim result == not was.flops.is_empty()
+  claim @game.index == was.index and @game.flops == was.flops[..max(0, was.flops.size - 1)]
   claim match undone(old @history, old @game) {
     some(earlier) => result and @game == earlier
     none => not result and @game == old @game
