@@ -1,5 +1,4 @@
 import icons { Icon }
-import extra/undo
 import widgets/shortcuts
 import ./calendar { Calendar }
 import ./commands { Order, commands }
@@ -20,8 +19,7 @@ import ./stage { Stage }
 // by another game.
 claim never uses game.Game.flop except [session.flop]
 claim never uses game.Game.new except [session.opening_game, session.start_night]
-claim never uses undo.History.undo except [session.take_back]
-claim never uses undo.History.redo
+claim never uses game.Game.take_back except [session.take_back]
 
 // Pointing, hints and the animation can't make a flop. Only pressing a square does.
 claim never uses session.flop except [squares.finish_press]

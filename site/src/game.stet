@@ -42,6 +42,25 @@ pub fn Game.flop(edit self, square: Square) -> Turn? {
   turn
 }
 
+// Plays the night again without its last flop. Returns false if there's no flop to take back.
+pub fn Game.take_back(edit self) -> Bool {
+  spec made = old @flops
+  claim result == not made.is_empty()
+  claim @index == old @index and @flops == made[..max(0, made.size - 1)]
+
+  if @flops.pop() is none { return false }
+  var bed = first_beds[@index]
+  for done, square in @flops {
+    invariant replayed(first_beds[@index], @flops[..done]) == bed
+
+    turn = flop_onto(bed, square) else panic("a flop that was allowed before has been refused")
+    bed = turn.after()
+  }
+
+  @bed = bed
+  true
+}
+
 // A game that has been won. Nothing else can be scored.
 pub type Win { pub readonly game: Game }
   claim @game.bed.outcome() == :settled

@@ -36,7 +36,7 @@ pub fn aim_at(square: Square?) {
 pub var hinted: Square? = none
 
 pub live can_hint = @game.bed.outcome() != :settled
-pub live can_undo = session.can_undo
+pub live can_undo = not @game.flops.is_empty()
 
 // The panel follows the picture, so that it doesn't give away how a flop ends.
 pub live shown_bed = match playback.playing {
