@@ -137,3 +137,12 @@ pub fn Bed.outcome(self) -> Outcome {
   is_settled = @sleepers.all(it => @has_pillow(it.square) and not @is_yours(it.square))
   if is_settled { :settled } else { :unsettled }
 }
+
+// The panel never ticks all three goals on a night that isn't won, or leaves one open on a win.
+pub proof fn goals_agree_with_outcome(bed: Bed) {
+  claim (bed.outcome() == :woken) == not bed.woken().is_empty()
+  claim (bed.outcome() == :settled)
+    == (bed.heads_on_pillows() == bed.sleepers.size
+      and bed.in_your_space().is_empty()
+      and bed.woken().is_empty())
+}
