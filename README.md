@@ -6,14 +6,27 @@ and without waking anyone. There are fourteen nights, and your best scores are k
 
 Point at an empty square to see what a flop would do, and click to make it. On a touch screen, tap
 once to look and again to flop. With a keyboard, Tab to the bed and use the arrows and Enter. Undo
-and hints cost nothing, and Undo goes back up to 1,000 flops.
+and hints cost nothing, and Undo goes back to the start of the night.
 
     stet run --watch    # serves it at http://127.0.0.1:8080
     stet test           # the page tests need Chromium
+    stet test --browser # adds a game of 1,001 flops, which takes minutes
     stet prove
     stet release        # writes the site to site/dist
 
 It's written in Stet, whose pages are experimental. It has only been tried in Chromium.
+
+## Questions for the owner
+
+- **Should a pillow hold its sleeper?** It does, though the brief says that everybody rolls. Without
+  that rule the nights would have to be designed again.
+- **Should an unfinished night be kept?** A reload, Restart or choosing another night drops its flops
+  without asking, and Undo can't bring them back. They could be saved with the scores.
+- **Should hints look further?** They keep anyone who can still make par on course. Otherwise they look
+  three flops ahead, and send you back from a bed that needs four. Looking further takes longer.
+- **Should saved scores be checked?** One that's edited by hand is believed, even if it beats par. If one
+  isn't a number, all the stars go, and the old text is kept under "mattress-scores.unread". Saving
+  each win's flops would let each be checked by itself.
 
 ## The rules
 
@@ -52,7 +65,8 @@ panics.
 - The rolls go one at a time, heaviest first. Ties go up, then left, right and down.
 - Each roll moves the blanket the same way, unless it would leave the bed.
 - A flop is refused just when its square is taken or the night is over, and then changes nothing.
-- A night is won just when everyone is asleep on a pillow and your space is empty.
+- A night is won just when everyone is asleep on a pillow and your space is empty. That's just when
+  the figures behind the panel's three goals are all met. Drawing the goals is only tested.
 
 The helpers that these claims share with the code, such as the distance between squares and which are
 free, around a flop or under the blanket, have claims of their own. Each sleeper's weight and bounce
@@ -61,16 +75,17 @@ are taken from the table in family.stet, whose numbers are only tested.
 **The page's game**
 
 - The bed is always just what the counted flops make of the night's first bed.
-- A flop adds the square that it's given, and an undo straight afterward brings back the game as it
-  was. Starting a night leaves no flops and nothing to undo. Undoing several in a row is only tested.
+- A flop adds the square that it's given. An undo takes off just the last flop, whenever there is one,
+  however many came before. Starting a night leaves no flops.
 - Only session.stet can change the game, and it holds just those three changes. No handler can come by
   a new game in another way, though a function added to that file could put back an old copy.
-- Only pressing a square can make a flop. Pointing, the animation and hints never make one, undo one or
-  start a night. Which key or button does what is only tested.
+- A flop is only made through the function that finishes a press on a square. An undo or a new night
+  only comes through the function that obeys the shortcuts, or from the panel, the banner or the
+  calendar. The code for hints and the animation does none of these. Which event calls which function
+  is only tested, and that includes that pointing changes nothing.
 - A score is recorded only for a game that's won, under that night, and as the number of flops that won
-  it. The better score is kept, and other nights' are left alone. That a win does get saved and read
-  back is only tested, and a score that's been edited by hand in the browser is believed.
-
+  it. Recording keeps the better score, and leaves other nights' alone. That it's recorded in the saved
+  scores, that those are read back, and how many stars it earns are only tested.
 **The picture**
 
 - Each sleeper's number is written once, and is the bumps that they have left in the bed that's shown,
@@ -96,11 +111,14 @@ which is experimental.
 - Random games, on the nights and on beds that are dealt at random, are compared with a second, plain
   version of all the rules.
 - Every night can be won at par, and an exhaustive search finds no shorter way.
-- Following the hints wins, in as many flops as they promise. They look only three flops ahead once
-  you've left the stored solution, so they may send you back from a bed that could still be won.
+- Following the hints wins, in as many flops as they promise. From every bed that can still be won at
+  par, they keep to par.
 - The animation joins up, and ends at the real bed.
 - Every number and tag on the canvas is read back, with its place, before each flop of each night's
   solution. The tests hear that from the pen, through paint/onlooker.stet, and not from the pixels.
+- No number or tag is written over another, in random games at a phone's size and a laptop's.
+- The whole bed is painted at several sizes and zooms, the closing banner hides no square in ten
+  windows, and each square's button lies where the square is painted as each night starts.
 - Pixels are sampled for two sags' digits, one sleeper's number, the arrows, the blanket and its
   outline. The rest of the artwork, with a forecast's faces, was mostly checked by eye.
 - The page: pointer, touch and keys, the goals, stars and saving. Runs of flops, undos, hints and
@@ -119,7 +137,8 @@ It's all in site/src.
 | State | session, scorebook, play, playback, sound |
 | Views and their text | app, stage, squares, panel, roster, ending, calendar, help, commands, words |
 
-The page uses Stet's look, icons, dialog, shortcuts and undo. It leaves out four parts that might
-have fitted. extra/data_table is for rows to sort and filter, and the roster is a legend whose order
+The page uses Stet's look, icons, dialog and shortcuts. It leaves out five parts that might have fitted.
+extra/undo keeps a limited number of copies, and a game already lists every flop that led to it.
+extra/data_table is for rows to sort and filter, and the roster is a legend whose order
 is a rule. widgets/list_keys moves along one axis, and the bed has two. widgets/toasts and
 widgets/tooltips would cover the bed, so messages go in the panel beside it.

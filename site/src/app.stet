@@ -21,10 +21,10 @@ claim never uses game.Game.flop except [session.flop]
 claim never uses game.Game.new except [session.opening_game, session.start_night]
 claim never uses game.Game.take_back except [session.take_back]
 
-// Pointing, hints and the animation can't make a flop. Only pressing a square does.
+// Hints and the animation can't make a flop. Which events call finish_press is only tested.
 claim never uses session.flop except [squares.finish_press]
 
-// Nor can they undo one or start a night, which takes a key or one of these views' buttons.
+// Nor can they undo one or start a night, which takes obey or a handler in one of these views.
 claim never uses session.take_back except [obey, Controls, Ending]
 claim never uses session.start_night except [obey, Controls, Ending, Calendar]
 
