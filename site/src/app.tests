@@ -108,6 +108,35 @@ test "a hint says how far to go back from a dead end" {
   expect news(tab) == "There's no quick way from here. Undo 2 flops, and ask again."
 }
 
+test "a hint finds a win in four flops, though that's over par, and following it earns two stars" {
+  tab = open_game()
+  tab.set_reduced_motion(true)
+  choose_night(tab, 12)
+  tab.click(square("B1"))
+  for (name, promise) in [
+    ("C3", "You can be in bed in 4 flops."), ("F5", "You can be in bed in 3 flops."),
+    ("B1", "You can be in bed in 2 flops."), ("D2", "That will do it."),
+  ] {
+    tab.click("Hint")
+    expect news(tab) == "Flop on the star, at {name}. {promise}"
+    tab.click(square(name))
+  }
+
+  expect score(tab) == "5 flops Par 4" and tab.name_of(css(".ending .stars")) == "2 of 3 stars"
+}
+
+test "a hint goes on from G5 on the ninth night, but not from G1 on the twelfth" {
+  tab = open_game()
+  (night, name, hint) = each(
+    (9, "G5", "Flop on the star, at B5. You can be in bed in 4 flops."),
+    (12, "G1", "There's no quick way from here. Undo 1 flop, and ask again."),
+  )
+  choose_night(tab, night)
+  tab.click(square(name))
+  tab.click("Hint")
+  expect news(tab) == hint
+}
+
 test "the family is listed in the order that they roll, and pointing at one picks them out" {
   tab = open_game()
   expect tab.texts(css("li .facts")) == [
