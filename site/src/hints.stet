@@ -1,7 +1,7 @@
 import ./bed { Bed }
 import ./game { Game }
 import ./grid { Square }
-import ./search { shortest_route }
+import ./search { can_win, shortest_route }
 import ./turn { flop_onto }
 
 // Searching any deeper would keep the page waiting for seconds.
@@ -15,6 +15,9 @@ pub type Hint = flop(square: Square, flops_to_win: Int) | go_back(flops: Int)
 // left the solution.
 pub fn hint_for(game: Game) -> Hint {
   require game.bed.outcome() != :settled
+
+  // Nobody is sent back from a bed that four flops can win.
+  claim if result is :go_back(_) { not can_win(game.bed, 4) }
 
   solution = game.night().route()
   if game.flops.size < solution.size {

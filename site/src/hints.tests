@@ -8,15 +8,17 @@ test "following the hints wins any night, after any flops, as soon as they promi
 ) {
   set_time_limit(120s)
   squares = grid.all_squares()
-  var games: List<Game> = [Game(Int(night) % nights.size)]
-  for number in flops {
-    var game = copy games[games.size - 1]
-    if game.flop(squares[Int(number) % squares.size]) is not none { games.push(game) }
+  var game = Game(Int(night) % nights.size)
+  for number in flops { _ = game.flop(squares[Int(number) % squares.size]) }
+  follow_hints(game)
+}
+
+fn follow_hints(take game: Game) {
+  if game.bed.outcome() == :settled { return }
+  if hint_for(game) is :go_back(count) {
+    for _ in 0..count { expect game.take_back() }
   }
 
-  var game = copy games[games.size - 1]
-  if game.bed.outcome() == :settled { return }
-  if hint_for(game) is :go_back(count) { game = copy games[games.size - 1 - count] }
   :flop(_, promised) = hint_for(game) else panic("going back didn't help")
   for done in 0..promised {
     :flop(square, left) = hint_for(game) else panic("the hints led nowhere")
@@ -60,4 +62,13 @@ test "from every bed of every night that can still be won at par, the hint keeps
   game = Game(each(0..nights.size))
   var known = Map<(List<Sleeper>, Blanket, Int), Bool>()
   expect check_hints(game, game.night().par(), edit known)
+}
+
+test "after any first flop on any night, following the hints wins just when they promise" {
+  set_time_limit(120s)
+  night = each(0..nights.size)
+  for first in grid.all_squares() {
+    var game = Game(night)
+    if game.flop(first) is not none { follow_hints(game) }
+  }
 }
