@@ -14,6 +14,9 @@ and hints cost nothing, and Undo goes back to the start of the night.
     stet prove
     stet release        # writes the site to site/dist
 
+A hint keeps you on course if you can still make par. Otherwise it offers a flop whenever four or
+fewer can win, and failing that, says how many to undo.
+
 It's written in Stet, whose pages are experimental. It has only been tried in Chromium.
 
 ## Questions for the owner
@@ -22,8 +25,6 @@ It's written in Stet, whose pages are experimental. It has only been tried in Ch
   that rule the nights would have to be designed again.
 - **Should an unfinished night be kept?** A reload, Restart or choosing another night drops its flops
   without asking, and Undo can't bring them back. They could be saved with the scores.
-- **Should hints look further?** They keep anyone who can still make par on course. Otherwise they look
-  three flops ahead, and send you back from a bed that needs four. Looking further takes longer.
 - **Should saved scores be checked?** One that's edited by hand is believed, even if it beats par. If one
   isn't a number, all the stars go, and the old text is kept under "mattress-scores.unread". Saving
   each win's flops would let each be checked by itself.
@@ -86,6 +87,9 @@ are taken from the table in family.stet, whose numbers are only tested.
 - A score is recorded only for a game that's won, under that night, and as the number of flops that won
   it. Recording keeps the better score, and leaves other nights' alone. That it's recorded in the saved
   scores, that those are read back, and how many stars it earns are only tested.
+- A hint never sends you back from a bed that four flops or fewer can win. That the flop it offers is
+  a good one is only tested.
+
 **The picture**
 
 - Each sleeper's number is written once, and is the bumps that they have left in the bed that's shown,

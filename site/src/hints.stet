@@ -5,7 +5,7 @@ import ./search { can_win, shortest_route }
 import ./turn { flop_onto }
 
 // Searching any deeper would keep the page waiting for seconds.
-const search_depth = 3
+const search_depth = 4
 
 // `flops_to_win` includes the flop that's suggested.
 pub type Hint = flop(square: Square, flops_to_win: Int) | go_back(flops: Int)
