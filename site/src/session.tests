@@ -1,5 +1,5 @@
 import random
-import test_tabs { BrowserTab, browser_only }
+import test_tabs { BrowserTab, browser_only, css }
 import ./bed { Bed }
 import ./grid
 import ./nights { nights }
@@ -55,6 +55,44 @@ test "only a flop, an undo or starting a night changes the bed, as in a plain st
     expect score(tab) == "{(beds.size - 1).with_noun("flop", "flops")} Par {nights[night].par()}"
     expect tab.is_disabled("Undo") == (beds.size == 1)
   }
+}
+
+fn night_and_score(tab: BrowserTab) -> Text { tab.texts(css(".eyebrow, .score strong")).join(", ") }
+
+// Each flop plays at once.
+fn flop_at_once(tab: BrowserTab, names: Str) {
+  tab.set_reduced_motion(true)
+  for name in names.words() { tab.click(square(name)) }
+}
+
+test "a reload keeps the night and its flops, which can still be undone, until it's won" {
+  tab = open_game()
+  choose_night(tab, 13)
+  flop_at_once(tab, "B1 B3")
+  tab.reload()
+  expect night_and_score(tab) == "Night 13 of 14, 2 flops"
+  expect tab.name_of(square("D5")).contains("Biscuit with 2 bumps left")
+  expect tab.name_of(square("D3")).contains("Pip")
+  tab.click("Undo")
+  tab.reload()
+  expect night_and_score(tab) == "Night 13 of 14, 1 flop"
+  expect tab.name_of(square("C4")).contains("Biscuit with 3 bumps left")
+  flop_at_once(tab, "B3 C3 A5 A3")
+  expect tab.name_of(css(".ending .stars")) == "3 of 3 stars"
+  tab.reload()
+  expect night_and_score(tab) == "Night 1 of 14, 0 flops"
+  tab.click("Nights")
+  expect tab.name_of(css("#night-13 .stars")) == "3 of 3 stars"
+}
+
+test "a reload keeps a night on which someone has woken" {
+  tab = open_game()
+  choose_night(tab, 2)
+  flop_at_once(tab, "G5 G5")
+  tab.reload()
+  expect tab.is_visible("You woke Mum!")
+  tab.click("Take it back")
+  expect night_and_score(tab) == "Night 2 of 14, 1 flop"
 }
 
 // This takes minutes, so only `stet test --browser` runs it.
