@@ -18,7 +18,8 @@ fn expect_bed(tab: BrowserTab, bed: Bed) {
 
 test "only a flop, an undo or starting a night changes the bed, as in a plain stack of beds" {
   set_time_limit(120s)
-  var dice = random.new(each(1, 2)), night = 0
+  (seed, reloads) = each((1, false), (2, false), (3, true))
+  var dice = random.new(seed), night = 0, won = Set<Int>()
   var beds: List<Bed> = [nights[night].bed()]
   tab = open_game()
   tab.set_reduced_motion(true)
@@ -51,6 +52,18 @@ test "only a flop, an undo or starting a night changes the bed, as in a plain st
       }
     }
 
+    // A reload changes nothing, unless the night has just been won.
+    if reloads {
+      tab.reload()
+      if beds[beds.size - 1].outcome() == :settled {
+        won.add(night)
+        night = 0
+        while won.has(night) { night += 1 }
+        beds = [nights[night].bed()]
+      }
+    }
+
+    expect tab.is_visible("Night {night + 1} of 14")
     expect_bed(tab, beds[beds.size - 1])
     expect score(tab) == "{(beds.size - 1).with_noun("flop", "flops")} Par {nights[night].par()}"
     expect tab.is_disabled("Undo") == (beds.size == 1)
