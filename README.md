@@ -17,14 +17,18 @@ and hints cost nothing, and Undo goes back to the start of the night.
 A hint keeps you on course if you can still make par. Otherwise it offers a flop whenever four or
 fewer can win, and failing that, says how many to undo.
 
+A reload reopens the night that you last played or chose, with its flops, even if someone has woken.
+If that night had just been won, or what was kept can't be read or has a flop that the rules refuse,
+the page opens at the first night that isn't won, and no stars are lost. With two tabs, each goes on
+with its own night and the latest change is kept. Restart and choosing another night drop the flops
+without asking. If the browser can't save, a notice says so and the game goes on.
+
 It's written in Stet, whose pages are experimental. It has only been tried in Chromium.
 
 ## Questions for the owner
 
 - **Should a pillow hold its sleeper?** It does, though the brief says that everybody rolls. Without
   that rule the nights would have to be designed again.
-- **Should an unfinished night be kept?** A reload, Restart or choosing another night drops its flops
-  without asking, and Undo can't bring them back. They could be saved with the scores.
 - **Should saved scores be checked?** One that's edited by hand is believed, even if it beats par. If one
   isn't a number, all the stars go, and the old text is kept under "mattress-scores.unread". Saving
   each win's flops would let each be checked by itself.
@@ -78,6 +82,9 @@ are taken from the table in family.stet, whose numbers are only tested.
 - The bed is always just what the counted flops make of the night's first bed.
 - A flop adds the square that it's given. An undo takes off just the last flop, whenever there is one,
   however many came before. Starting a night leaves no flops.
+- What's kept of a game that isn't won reopens as just that game. Whatever was kept, a game that's
+  reopened has that night and those flops, and isn't won. That each change is written to the browser,
+  and read back as the page opens, is only tested.
 - Only session.stet can change the game, and it holds just those three changes. No handler can come by
   a new game in another way, though a function added to that file could put back an old copy.
 - A flop is only made through the function that finishes a press on a square. An undo or a new night
@@ -125,9 +132,9 @@ which is experimental.
   windows, and each square's button lies where the square is painted as each night starts.
 - Pixels are sampled for two sags' digits, one sleeper's number, the arrows, the blanket and its
   outline. The rest of the artwork, with a forecast's faces, was mostly checked by eye.
-- The page: pointer, touch and keys, the goals, stars and saving. Runs of flops, undos, hints and
-  restarts are compared with a plain stack of beds. The sounds run in the tests, but nobody has heard
-  them.
+- The page: pointer, touch and keys, the goals, stars and saving. Runs of flops, undos, hints,
+  restarts and reloads are compared with a plain stack of beds. The sounds run in the tests, but
+  nobody has heard them.
 
 ## The code
 
@@ -135,10 +142,10 @@ It's all in site/src.
 
 | Part | Files |
 |-|-|
-| Rules | grid, family, bed, bounce, roll, turn, game, scores |
+| Rules | grid, family, bed, bounce, roll, turn, game, scores, bookmark |
 | Puzzles | nights, night, sketch, search, hints |
 | From a bed to a picture | surface, scene, replay, paint/ |
-| State | session, scorebook, play, playback, sound |
+| State | session, scorebook, nightstand, play, playback, sound |
 | Views and their text | app, stage, squares, panel, roster, ending, calendar, help, commands, words |
 
 The page uses Stet's look, icons, dialog and shortcuts. It leaves out five parts that might have fitted.

@@ -5,6 +5,7 @@ import ./commands { Order, commands }
 import ./ending { Ending }
 import ./game
 import ./help { Help }
+import ./nightstand
 import ./paint/onlooker { Nobody, Onlooker }
 import ./panel { Briefing, Controls }
 import ./play
@@ -15,9 +16,9 @@ import ./sound
 import ./squares
 import ./stage { Stage }
 
-// These claims cover every handler, including any that's added later. They leave three ways to come
-// by another game.
-claim never uses game.Game.flop except [session.flop]
+// These claims cover every handler, including any that's added later. Once the page has opened,
+// they leave three ways to come by another game.
+claim never uses game.Game.flop except [session.opening_game, session.flop]
 claim never uses game.Game.new except [session.opening_game, session.start_night]
 claim never uses game.Game.take_back except [session.take_back]
 
@@ -29,7 +30,7 @@ claim never uses session.take_back except [obey, Controls, Ending]
 claim never uses session.start_night except [obey, Controls, Ending, Calendar]
 
 // Nothing else is saved in the browser.
-claim never uses Storage.set except [scorebook.save_if_won, sound.toggle]
+claim never uses Storage.set except [scorebook.save_if_won, nightstand.keep, sound.toggle]
 
 with Onlooker = Nobody {}
 

@@ -30,9 +30,7 @@ pub view Calendar(on.close) {
             aria-current={if index == play.game.index { "true" } else { "false" }}
             autofocus={index == play.game.index}
             on.click={
-              if index != play.game.index or play.game.bed.outcome() != :unsettled {
-                play.start_night(index)
-              }
+              play.choose_night(index)
               on.close()
             }
           >

@@ -26,6 +26,32 @@ pub fn Game.new(index: Int) -> Game {
   Game { index, bed: first_beds[index], flops: [] }
 }
 
+// The game that these flops make of a night, or none if the rules refuse one of them.
+pub fn Game.resume(index: Int, flops: [Square]) -> Game? {
+  require 0 <= index < first_beds.size
+  claim (result is none) == (replayed(first_beds[index], flops) is none)
+  claim if result is some(game) { game.index == index and game.flops == flops }
+
+  var game = Game(index)
+  for done, square in flops {
+    invariant game.index == index and game.flops == flops[..done]
+
+    if game.flop(square) is none {
+      proof stays_refused(first_beds[index], flops, done + 1)
+      return none
+    }
+  }
+
+  game
+}
+
+proof fn stays_refused(start: Bed, flops: [Square], done: Int) {
+  require 0 <= done <= flops.size, replayed(start, flops[..done]) is none
+  claim replayed(start, flops) is none
+
+  if done < flops.size { stays_refused(start, flops[..flops.size - 1], done) }
+}
+
 pub fn Game.night(self) -> Night { nights[@index] }
 
 pub fn Game.flop(edit self, square: Square) -> Turn? {

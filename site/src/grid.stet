@@ -1,9 +1,13 @@
 // The squares of the mattress. Row 0 is at the headboard.
+import json { Json }
+
 pub const columns = 7
 pub const rows = 5
 
 // No Square is off the mattress, so nobody can fall out of bed.
 pub data Square { column: Int, row: Int } where 0 <= column < columns and 0 <= row < rows
+
+pub Square is Json
 
 // The ways to roll. When two are equally low, the earlier one wins.
 pub table Direction | dx: Int | dy: Int {

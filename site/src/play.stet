@@ -1,6 +1,7 @@
 // What the player can do to the night that's being played, and what they're told about it.
 import ./grid { Square }
 import ./hints
+import ./nightstand
 import ./playback
 import ./replay
 import ./scorebook
@@ -101,3 +102,9 @@ pub fn start_night(index: Int) {
 }
 
 pub fn restart() { start_night(@game.index) }
+
+// Choosing the night that's under way goes on with it.
+pub fn choose_night(index: Int) {
+  is_under_way = index == @game.index and @game.bed.outcome() == :unsettled
+  if is_under_way { nightstand.keep(@game) } else { start_night(index) }
+}

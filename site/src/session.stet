@@ -1,13 +1,16 @@
 // The game that's on the page. Only this file can change it, so it holds nothing but the three
-// changes: a flop, an undo and the start of a night.
+// changes: a flop, an undo and the start of a night. Each is kept in the browser as it's made.
 import ./game { Game }
 import ./grid { Square }
+import ./nightstand
 import ./scorebook
 import ./turn { Turn, flop_onto }
 
 pub var game = opening_game()
 
-fn opening_game() -> Game { Game(scorebook.scores.first_unwon() else 0) }
+fn opening_game() -> Game {
+  nightstand.reopen() else Game(scorebook.scores.first_unwon() else 0)
+}
 
 pub fn flop(square: Square) -> Turn? {
   spec was = old @game
@@ -18,7 +21,10 @@ pub fn flop(square: Square) -> Turn? {
     none => @game == was
   }
 
-  @game.flop(square)
+  var next = copy @game
+  turn = try next.flop(square)
+  change_to(next)
+  turn
 }
 
 // Returns false if there's no flop to take back.
@@ -27,11 +33,20 @@ pub fn take_back() -> Bool {
   claim result == not was.flops.is_empty()
   claim @game.index == was.index and @game.flops == was.flops[..max(0, was.flops.size - 1)]
 
-  @game.take_back()
+  var next = copy @game
+  if not next.take_back() { return false }
+  change_to(next)
+  true
 }
 
 pub fn start_night(index: Int) {
   claim @game.index == index and @game.flops.is_empty()
 
-  @game = Game(index)
+  // Restarting a night that has no flops changes nothing, so it leaves another tab's night kept.
+  if index != @game.index or not @game.flops.is_empty() { change_to(Game(index)) }
+}
+
+fn change_to(next: Game) {
+  nightstand.keep(next)
+  @game = next
 }

@@ -1,3 +1,4 @@
+import json
 import random
 import test_tabs { BrowserTab, browser_only, css }
 import ./bed { Bed }
@@ -106,6 +107,75 @@ test "a reload keeps a night on which someone has woken" {
   expect tab.is_visible("You woke Mum!")
   tab.click("Take it back")
   expect night_and_score(tab) == "Night 2 of 14, 1 flop"
+}
+
+fn kept(night: Str, column: Int, row: Int) -> Text {
+  json.fill(`{"night":?,"flops":[{"column":?,"row":?}]}`, night, column, row)
+}
+
+test "a kept night that can't be read, or that the rules refuse, is dropped and costs no stars" {
+  set_time_limit(120s)
+  tab = open_game()
+  flop_at_once(tab, "D2")
+  choose_night(tab, 13)
+  flop_at_once(tab, "B1")
+  expect tab.stored(:local, "mattress-night") == kept("Too much cake", 1, 0)
+
+  // Dad lies on C2, there's no column H, and A2 wins the second night without having been played.
+  for text in [
+    "nonsense", "\{}", kept("Too much cake", 2, 1), kept("Too much cake", 7, 0),
+    kept("No such night", 1, 0), kept("Downhill", 0, 1),
+  ] {
+    tab.store(:local, "mattress-night", text)
+    tab.reload()
+    expect night_and_score(tab) == "Night 2 of 14, 0 flops"
+    tab.click("Nights")
+    expect tab.name_of(css("#night-1 .stars")) == "3 of 3 stars"
+  }
+
+  // The next change is kept as usual.
+  tab.click(css("#night-5"))
+  tab.reload()
+  expect night_and_score(tab) == "Night 5 of 14, 0 flops"
+  expect tab.stored(:local, "mattress-scores") == `{"best":{"Lights out":1}}`
+}
+
+test "with two tabs, each goes on with its own night, and the latest change is kept" {
+  set_time_limit(120s)
+  (first, second) = (open_game(), open_game())
+  choose_night(first, 13)
+  flop_at_once(first, "B1")
+  choose_night(second, 4)
+  expect reopened() == "Night 4 of 14, 0 flops"
+  flop_at_once(first, "B3")
+  expect reopened() == "Night 13 of 14, 2 flops"
+
+  // None of these changes the second tab's game.
+  for key in ["u", "r", "h"] { second.press(key) }
+  flop_at_once(second, "A1")
+  expect night_and_score(second) == "Night 4 of 14, 0 flops"
+  expect reopened() == "Night 13 of 14, 2 flops"
+
+  choose_night(second, 4)
+  expect reopened() == "Night 4 of 14, 0 flops"
+  first.click("Restart")
+  expect reopened() == "Night 13 of 14, 0 flops"
+}
+
+// What a new tab opens at.
+fn reopened() -> Text {
+  tab = open_game()
+  shown = night_and_score(tab)
+  tab.close()
+  shown
+}
+
+test "the game goes on when the browser has no room to keep it" {
+  tab = open_game()
+  tab.set_storage_full(true)
+  flop_at_once(tab, "A5 A5")
+  tab.click("Undo")
+  expect night_and_score(tab) == "Night 1 of 14, 1 flop"
 }
 
 // This takes minutes, so only `stet test --browser` runs it.
