@@ -1,6 +1,6 @@
 // These play by keyboard, and watch where the focus goes.
-import test_tabs { becomes_true, wait }
-import ./tab { choose_night, open_game, square }
+import test_tabs { becomes_true, css, wait }
+import ./tab { choose_night, open_game, open_game_in, score, square }
 
 with test_tabs
 
@@ -22,4 +22,58 @@ test "when Enter on Undo turns it gray, the bed gets the focus" {
   tab.press_in(square("A5"), "enter")
   tab.press_in("Undo", "enter")
   expect tab.is_disabled("Undo") and tab.is_focused(square("A5"))
+}
+
+// Undo, Restart, Hint, the banner's button and the one that opens the calendar.
+const controls = [
+  ".buttons > :nth-child(1)", ".buttons > :nth-child(2)", ".buttons > :nth-child(3)",
+  ".ending button", "button[aria-label=Nights]",
+]
+
+// "n tab enter" picks the next night from the calendar.
+const key_runs = ["u", "r", "enter", "space", "n escape", "n tab enter", "? enter"]
+
+test "whatever the keys do to a control, it keeps the focus if it can, and the bed gets it if not" {
+  set_time_limit(5m)
+  tab = open_game_in(320, 480, pixel_ratio: 0.5)
+  tab.set_reduced_motion(true)
+
+  // These leave the second night under way, lost and won.
+  (name, times) = each(("G5", 1), ("G5", 2), ("A2", 1))
+  choose_night(tab, 2)
+  for control in controls {
+    for keys in key_runs {
+      if tab.is_visible("Night 2 of 14") { tab.press("r") } else { choose_night(tab, 2) }
+      for _ in 0..times { tab.press_in(square(name), "enter") }
+      usable = css("{control}:enabled")
+      if tab.count(usable) == 0 { break }
+      tab.focus(usable)
+      for key in keys.words() { tab.press(key) }
+      if tab.count(css("dialog")) > 0 { tab.press("escape") }
+      expect tab.is_focused(if tab.count(usable) > 0 { usable } else { square(name) })
+    }
+  }
+}
+
+test "a mouse or a finger doesn't send the focus to the bed, and nor does a later key" {
+  tab = open_game()
+  tab.set_reduced_motion(true)
+  (is_touch, button) = (each(false, true), each("Restart", "Take it back"))
+  choose_night(tab, 2)
+  for _ in 0..2 { tab.press_in(square("G5"), "enter") }
+  if is_touch { tab.tap(button) } else { tab.click(button) }
+  tab.press("h")
+  wait(1s)
+  expect not tab.is_visible("You woke Mum!") and tab.count(css(".squares :focus")) == 0
+}
+
+test "holding Enter on Undo doesn't go on to flop on the bed" {
+  tab = open_game()
+  tab.set_reduced_motion(true)
+  tab.press_in(square("A5"), "enter")
+  tab.focus("Undo")
+  tab.key_down("enter")
+  for _ in 0..3 { tab.key_repeat("enter") }
+  tab.key_up("enter")
+  expect tab.is_focused(square("A5")) and score(tab) == "0 flops Par 1"
 }
