@@ -6,7 +6,8 @@ and without waking anyone. There are fourteen nights, and your best scores are k
 
 Point at an empty square to see what a flop would do, and click to make it. On a touch screen, tap
 once to look and again to flop. With a keyboard, Tab to the bed and use the arrows and Enter. Undo
-and hints cost nothing, and Undo goes back to the start of the night.
+and hints cost nothing, and Undo goes back to the start of the night. When a key removes or disables
+whatever has the focus, and nothing else takes it, the bed gets it, at the square that last had it.
 
     stet run --watch    # serves it at http://127.0.0.1:8080
     stet test           # the page tests need Chromium
@@ -132,6 +133,7 @@ which is experimental.
   windows, and each square's button lies where the square is painted as each night starts.
 - Pixels are sampled for two sags' digits, one sleeper's number, the arrows, the blanket and its
   outline. The rest of the artwork, with a forecast's faces, was mostly checked by eye.
+- Where the focus goes, for the keys on each kind of control, with a night under way, lost and won.
 - The page: pointer, touch and keys, the goals, stars and saving. Runs of flops, undos, hints,
   restarts and reloads are compared with a plain stack of beds. The sounds run in the tests, but
   nobody has heard them.
@@ -146,7 +148,7 @@ It's all in site/src.
 | Puzzles | nights, night, sketch, search, hints |
 | From a bed to a picture | surface, scene, replay, paint/ |
 | State | session, scorebook, nightstand, play, playback, sound |
-| Views and their text | app, stage, squares, panel, roster, ending, calendar, help, commands, words |
+| Views and their text | app, stage, squares, keyboard, panel, roster, ending, calendar, help, commands, words |
 
 The page uses Stet's look, icons, dialog and shortcuts. It leaves out five parts that might have fitted.
 extra/undo keeps a limited number of copies, and a game already lists every flop that led to it.

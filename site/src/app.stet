@@ -5,6 +5,7 @@ import ./commands { Order, commands }
 import ./ending { Ending }
 import ./game
 import ./help { Help }
+import ./keyboard
 import ./nightstand
 import ./paint/onlooker { Nobody, Onlooker }
 import ./panel { Briefing, Controls }
@@ -53,6 +54,7 @@ fn obey(order: Order) {
 view Page() {
   <div
     class="room dark"
+    on.mount={keyboard.watch_focus()}
     on.keydown={if @keys.press(event, commands) is some(order) { obey(order) }}
   >
     <header>

@@ -4,7 +4,6 @@ import ./calendar { Stars }
 import ./nights { nights }
 import ./play
 import ./playback
-import ./squares
 import ./words
 
 pub view Ending(on.show_nights) {
@@ -33,14 +32,7 @@ view Won(on.show_nights) {
       </p>
     </div>
     if play.game.index + 1 < nights.size {
-      <button
-        class="primary"
-        autofocus
-        on.click={
-          play.start_night(play.game.index + 1)
-          return_to_bed(event)
-        }
-      >
+      <button class="primary" autofocus on.click={play.start_night(play.game.index + 1)}>
         "Next night" <Icon name={icons.arrow_right}/>
       </button>
     } else {
@@ -59,20 +51,8 @@ view Lost() {
         if woken.first() is some(who) { {words.complaint(who)} }
       </p>
     </div>
-    <button
-      class="primary"
-      autofocus
-      on.click={
-        play.take_back()
-        return_to_bed(event)
-      }
-    >
+    <button class="primary" autofocus on.click={play.take_back()}>
       <Icon name={icons.undo_2}/>"Take it back"
     </button>
   </section>
-}
-
-// The banner's button is about to go, so someone who pressed it by key needs the focus elsewhere.
-fn return_to_bed(event: PointerEvent) {
-  if event.click_count == 0 { squares.take_focus() }
 }
