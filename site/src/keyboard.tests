@@ -1,5 +1,5 @@
 // These play by keyboard, and watch where the focus goes.
-import test_tabs { becomes_true, css, wait }
+import test_tabs { BrowserTab, becomes_true, css, wait }
 import ./tab { choose_night, open_game, open_game_in, score, square }
 
 with test_tabs
@@ -67,13 +67,25 @@ test "a mouse or a finger doesn't send the focus to the bed, and nor does a late
   expect not tab.is_visible("You woke Mum!") and tab.count(css(".squares :focus")) == 0
 }
 
+fn hold(tab: BrowserTab, key: Str, repeats: Int) {
+  tab.key_down(key)
+  for _ in 0..repeats { tab.key_repeat(key) }
+  tab.key_up(key)
+}
+
 test "holding Enter on Undo doesn't go on to flop on the bed" {
   tab = open_game()
   tab.set_reduced_motion(true)
   tab.press_in(square("A5"), "enter")
   tab.focus("Undo")
-  tab.key_down("enter")
-  for _ in 0..3 { tab.key_repeat("enter") }
-  tab.key_up("enter")
+  hold(tab, "enter", 3)
   expect tab.is_focused(square("A5")) and score(tab) == "0 flops Par 1"
+}
+
+test "holding M switches the sound once" {
+  tab = open_game()
+  hold(tab, "m", 3)
+  expect tab.attribute("Sound", "aria-pressed") == "false"
+  tab.press("m")
+  expect tab.attribute("Sound", "aria-pressed") == "true"
 }
