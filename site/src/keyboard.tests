@@ -1,5 +1,6 @@
 // These play by keyboard, and watch where the focus goes.
-import test_tabs { BrowserTab, becomes_true, css, wait }
+import test_tabs { BrowserTab, becomes_true, css, open_tab, wait }
+import ./commands { commands }
 import ./tab { choose_night, open_game, open_game_in, score, square }
 
 with test_tabs
@@ -88,4 +89,27 @@ test "holding M switches the sound once" {
   expect tab.attribute("Sound", "aria-pressed") == "false"
   tab.press("m")
   expect tab.attribute("Sound", "aria-pressed") == "true"
+}
+
+// What shows once a key has been held, three flops into the first night, with Sound in focus.
+fn screen_after_holding(key: Str, repeats: Int) -> Text {
+  tab = open_tab("/", browser: "{key} {repeats}")
+  tab.set_reduced_motion(true)
+  for _ in 0..3 { tab.press_in(square("A5"), "enter") }
+  tab.focus("Sound")
+  hold(tab, key, repeats)
+  shown = tab.screen()
+  tab.close()
+  shown
+}
+
+test "holding a key does just what pressing it does, except that U undoes flop after flop" {
+  set_time_limit(120s)
+  key = each(commands.map(it => Text(it.keys)) + ["enter", "space"])
+  (pressed, held) = (screen_after_holding(key, 0), screen_after_holding(key, 1))
+  if key == "u" {
+    expect pressed.contains("2 flops") and held.contains("1 flop")
+  } else {
+    expect held == pressed
+  }
 }
