@@ -8,6 +8,7 @@ Point at an empty square to see what a flop would do, and click to make it. On a
 once to look and again to flop. With a keyboard, Tab to the bed and use the arrows and Enter. Undo
 and hints cost nothing, and Undo goes back to the start of the night. When a key removes or disables
 whatever has the focus, and nothing else takes it, the bed gets it, at the square that last had it.
+Holding U undoes flop after flop, and any other shortcut acts once however long it's held.
 
     stet run --watch    # serves it at http://127.0.0.1:8080
     stet test           # the page tests need Chromium

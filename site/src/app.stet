@@ -55,7 +55,12 @@ view Page() {
   <div
     class="room dark"
     on.mount={keyboard.watch_focus()}
-    on.keydown={if @keys.press(event, commands) is some(order) { obey(order) }}
+    on.keydown={
+      order = @keys.press(event, commands) else return
+
+      // Only Undo goes on while its key is held.
+      if order == :undo or not event.repeat { obey(order) }
+    }
   >
     <header>
       <h1>"Everyone on One Mattress"</h1>
