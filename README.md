@@ -107,11 +107,13 @@ are taken from the table in family.stet, whose numbers are only tested.
 - A forecast's arrows run from where each sleeper lies, to where its flop would land them, to where
   they'd roll. It tags just those whose number would change, says "wakes!" just for those who'd wake,
   and outlines the blanket where the last roll would leave it, if that's somewhere new.
+- A forecast marks a hit just where one sleeper would fly into another, even if the flight is stopped
+  at once or the other is under the blanket. It runs from where the flight ends to whoever is hit.
 
-These stop at the text and the places that are handed to the functions that write, draw an arrow or
-trace an outline. What those put on the canvas is only tested. So is which bed and which flop the stage
-hands to the painter, and where a number sits. The claims about the page rely on Stet's model of pages,
-which is experimental.
+These stop at the text and the places that are handed to the functions that write, draw an arrow or a
+burst, or trace an outline. What those put on the canvas is only tested. So is which bed and which flop
+the stage hands to the painter, and where a number sits. The claims about the page rely on Stet's model
+of pages, which is experimental.
 
 ## What's checked as it's built or run
 
@@ -132,8 +134,9 @@ which is experimental.
 - No number or tag is written over another, in random games at a phone's size and a laptop's.
 - The whole bed is painted at several sizes and zooms, the closing banner hides no square in ten
   windows, and each square's button lies where the square is painted as each night starts.
-- Pixels are sampled for two sags' digits, one sleeper's number, the arrows, the blanket and its
-  outline. The rest of the artwork, with a forecast's faces, was mostly checked by eye.
+- Pixels are sampled for two sags' digits, one sleeper's number, the arrows, a hit in each direction,
+  the blanket and its outline. The rest of the artwork, with a forecast's faces, was mostly checked by
+  eye.
 - Where the focus goes, for the keys on each kind of control, with a night under way, lost and won.
 - The page: pointer, touch and keys, the goals, stars and saving. Runs of flops, undos, hints,
   restarts and reloads are compared with a plain stack of beds. The sounds run in the tests, but

@@ -1,7 +1,9 @@
 // These read the canvas back. Each point is in the picture's own 800 by 730 units.
 import test_tabs { BrowserTab, css, wait }
+import ./game { Game }
+import ./helpers
 import ./nights { nights }
-import ./surface { surface_of }
+import ./surface { middle_of, mix, surface_of }
 import ./tab { choose_night, flop, open_game, open_game_in, painted, square }
 
 with test_tabs
@@ -22,6 +24,7 @@ const warning = (213, 41, 63)
 const bounce_arrow = (255, 138, 92)
 const blanket_dot = (184, 69, 92)
 const ink = (43, 33, 64)
+const burst = (255, 243, 107)
 const gold = (255, 211, 122)
 
 // The sheet is blue all over, and the blanket's first and fifth patches are salmon.
@@ -202,4 +205,56 @@ test "your pillow is the gold one" {
   tab = open_game()
   wait(1s)
   expect has_color(tab, 400.0, 155, 170, gold) and not has_color(tab, 98.0, 140, 170, gold)
+}
+
+// Whether a burst shows between the middles of two squares, with an orange arrow into it from the
+// first one's side and none from the other's.
+fn shows_hit(tab: BrowserTab, game: Game, from: Str, to: Str) -> Bool {
+  sheet = surface_of(game.bed)
+  (start, end) = (helpers.at(from), helpers.at(to))
+  (tail, tip) = (sheet.at(middle_of(start)), sheet.at(middle_of(end)))
+  aside = if (end.column - start.column) * (end.row - start.row) < 0 { 17.0 } else { 0.0 }
+  var colors = List<(Int, Int, Int)>()
+  for step in 8..18 {
+    share = F64(step) / 25.0
+    color = painted(tab, mix(tail.x, tip.x, share) + aside, mix(tail.y, tip.y, share) + aside)
+    colors.push((color.r, color.g, color.b))
+  }
+
+  last_of_arrow = colors.find_last_where(it => it == bounce_arrow) else return false
+  colors[last_of_arrow..].has(burst)
+}
+
+test "on the last night, the forecast for D3 shows that Biscuit hits Mum" {
+  tab = open_game_in(each(390, 1280), 800, pixel_ratio: 2.0)
+  choose_night(tab, 14)
+  tab.hover(square("B3"))
+  wait(1s)
+  expect not shows_hit(tab, Game(13), "C2", "B1")
+  tab.hover(square("D3"))
+  wait(1s)
+  expect shows_hit(tab, Game(13), "C2", "B1") and not shows_hit(tab, Game(13), "B1", "C2")
+}
+
+test "a hit is marked in each direction, from where the flight ends" {
+  set_time_limit(120s)
+  tab = open_game_in(each(390, 1280), 800, pixel_ratio: 2.0)
+  tab.set_reduced_motion(true)
+  for (night, flops, aim, from, to) in [
+    (1, "", "D2", "F2", "G2"), (1, "", "F2", "D2", "C2"), (1, "", "C3", "C2", "C1"),
+    (2, "B1", "B3", "B4", "B5"), (1, "B1", "A3", "B2", "C1"), (1, "F1", "A1", "B2", "C3"),
+    (1, "A1", "G3", "F2", "E1"), (5, "", "E2", "D3", "C4"),
+  ] {
+    choose_night(tab, night)
+    tab.press("r")
+    var game = Game(night - 1)
+    for name in flops.words() {
+      tab.click(square(name))
+      _ = game.flop(helpers.at(name))
+    }
+
+    tab.hover(square(aim))
+    wait(400ms)
+    expect shows_hit(tab, game, from, to)
+  }
 }

@@ -4,13 +4,15 @@ import ./mattress { corner_of, outline }
 import ./pen { disc, glow, ink, line, placed, shape, write }
 import ./sleepers
 import ../bed { Sleeper, blanket_columns, blanket_rows }
+import ../bounce { Flight, flight_of }
 import ../grid { Square }
 import ../scene { Figure, Scene }
-import ../surface { Point, Surface, middle_of }
+import ../surface { Point, Surface, middle_of, mix }
 import ../turn { Turn }
 
 const bounce_color = "#ff8a5c"
 const roll_color = "#7dffc4"
+const hit_color = "#fff36b"
 
 // The marks that go under the numbers: where you'd land, and where everything would end up.
 pub fn draw_moves(pen: CanvasRenderingContext2D, scene: Scene, turn: Turn) {
@@ -24,6 +26,11 @@ pub fn draw_moves(pen: CanvasRenderingContext2D, scene: Scene, turn: Turn) {
       and last == turn.after().sleepers[i].square
   }
 
+  claim draw_hit.calls.size == turn.before.sleepers.size
+  claim before draw_hit(_, _, flight) {
+    flight == flight_of(turn.before.sleepers[draw_hit.calls.size], turn.before, turn.flop)
+  }
+
   surface = scene.surface
   draw_target(pen, surface.at(middle_of(turn.flop)))
   draw_blanket_ghost(pen, surface, turn)
@@ -31,6 +38,47 @@ pub fn draw_moves(pen: CanvasRenderingContext2D, scene: Scene, turn: Turn) {
     (landed, last) = (turn.stages[0].sleepers[i].square, turn.after().sleepers[i].square)
     draw_journey(pen, surface, was, landed, last)
   }
+
+  // The hits come last, so that no face or arrow hides one.
+  for was in turn.before.sleepers {
+    draw_hit(pen, surface, flight_of(was, turn.before, turn.flop))
+  }
+}
+
+// If a sleeper stops the flight, an arrow goes on from where it ends, and bursts against them.
+fn draw_hit(pen: CanvasRenderingContext2D, surface: Surface, flight: Flight) {
+  claim draw_burst.calls.size == if flight.hits is none { 0 } else { 1 }
+  claim before draw_burst(_, tail, tip) {
+    flight.hits is some(hit)
+      and identical(tail, surface.at(middle_of(flight.to)))
+      and identical(tip, surface.at(middle_of(hit)))
+  }
+
+  hit = flight.hits else return
+  (from, to) = (surface.at(middle_of(flight.to)), surface.at(middle_of(hit)))
+
+  // Two numbers lie on the diagonal that rises to the right, so there the mark passes below them.
+  is_rising = (hit.column - flight.to.column) * (hit.row - flight.to.row) < 0
+  aside = if is_rising { 17.0 } else { 0.0 }
+  placed(pen, aside, aside, () => draw_burst(pen, from, to))
+}
+
+fn draw_burst(pen: CanvasRenderingContext2D, from: Point, to: Point) {
+  burst = "M0 -25 L6 -13 L18 -18 L13 -6 L25 0 L13 6 L18 18 L6 13 L0 25 L-6 13 L-18 18 L-13 6 "
+    + "L-25 0 L-13 -6 L-18 -18 L-6 -13 Z"
+
+  at = part_way(from, to, 0.54)
+  placed(pen, at.x, at.y, () => {
+    line(pen, burst, ink, 5.0)
+    shape(pen, burst, hit_color)
+  })
+
+  // An arrow stops short of both ends, so this one is set back to end in the burst.
+  draw_arrow(pen, part_way(from, to, -0.15), part_way(from, to, 0.77), 0.0, bounce_color)
+}
+
+fn part_way(from: Point, to: Point, share: F64) -> Point {
+  Point { x: mix(from.x, to.x, share), y: mix(from.y, to.y, share) }
 }
 
 // One sleeper's bounce and roll, and their face where they would end up.
