@@ -16,6 +16,7 @@ Holding U undoes flop after flop, and any other shortcut acts once however long 
     stet prove
     stet release        # writes the site to site/dist
 
+Squares are named by the letters A to G on the headboard and the numbers 1 to 5 down the left rail.
 A hint keeps you on course if you can still make par. Otherwise it offers a flop whenever four or
 fewer can win, and failing that, says how many to undo.
 
@@ -131,7 +132,8 @@ of pages, which is experimental.
 - The animation joins up, and ends at the real bed.
 - Every number and tag on the canvas is read back, with its place, before each flop of each night's
   solution. The tests hear that from the pen, through paint/onlooker.stet, and not from the pixels.
-- No number or tag is written over another, in random games at a phone's size and a laptop's.
+- The frame's letters and numbers are in line with the squares that they name.
+- No writing lies over other writing, in random games at a phone's size and a laptop's.
 - The whole bed is painted at several sizes and zooms, the closing banner hides no square in ten
   windows, and each square's button lies where the square is painted as each night starts.
 - Pixels are sampled for two sags' digits, one sleeper's number, the arrows, a hit in each direction,

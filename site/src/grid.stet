@@ -53,6 +53,10 @@ pub fn Square.touches(self, other: Square) -> Bool {
 }
 
 // A square is named as on a chessboard, with A1 at the top left.
-pub fn Square.name(self) -> Text { "{Char(u8(65 + @column))}{@row + 1}" }
+pub fn Square.name(self) -> Text { @column_name() + @row_name() }
+
+pub fn Square.column_name(self) -> Text { "{Char(u8(65 + @column))}" }
+
+pub fn Square.row_name(self) -> Text { "{@row + 1}" }
 
 pub fn square_named(name: Str) -> Square? { all_squares().first_where(it => it.name() == name) }

@@ -26,6 +26,11 @@ pub fn middle_of(square: Square) -> Spot {
   Spot { x: F64(square.column) + 0.5, y: F64(square.row) + 0.5 }
 }
 
+// Where a spot would be if nobody were on the bed.
+pub fn unsagged(spot: Spot) -> Point {
+  Point { x: left + spot.x * square_width, y: top + spot.y * square_height }
+}
+
 pub fn mix(from: F64, to: F64, share: F64) -> F64 { from + (to - from) * share }
 
 // The wave that spreads from a flop. It's only for show, and dies away as `age` goes from 0 to 1.

@@ -12,16 +12,24 @@ import ./turn { flop_onto }
 
 with test_tabs, Onlooker = Nobody {}
 
-// The numbers and tags that are showing, placed in the picture's own 800 by 730 units.
-fn read_picture(tab: BrowserTab) -> List<Word> {
+// All the writing that's showing, placed in the picture's own 800 by 730 units.
+fn read_everything(tab: BrowserTab) -> List<Word> {
   wait(200ms)
   scale = 800.0 / tab.bounding_box(css(".picture canvas")).width
   frame = Onlooker.sees.calls.last() else panic("nothing has been painted")
-  frame.args.words.filter(word => word.text != "YOU").map(word => Word {
+  frame.args.words.map(word => Word {
     text: word.text,
     at: Point { x: word.at.x * scale, y: word.at.y * scale },
     size: word.size * scale,
   })
+}
+
+// The mattress starts inside the left rail and below the headboard.
+fn is_on_frame(word: Word) -> Bool { word.at.x < 36.0 or word.at.y < 115.0 }
+
+// The numbers and tags that are on the mattress.
+fn read_picture(tab: BrowserTab) -> List<Word> {
+  read_everything(tab).filter(word => word.text != "YOU" and not is_on_frame(word))
 }
 
 // What's written near a spot in a square, which is given as shares of its width and height.
@@ -112,7 +120,8 @@ test "while a flop plays, the numbers change at the bounce and after each roll" 
   wait(6s)
   var shown = List<List<Text>>()
   for frame in Onlooker.sees.calls {
-    numbers = frame.args.words.map(word => word.text).filter(text => text.to_int() is not none)
+    words = frame.args.words.filter(word => not is_on_frame(word))
+    numbers = words.map(word => word.text).filter(text => text.to_int() is not none)
     if shown.last() != numbers { shown.push(numbers) }
   }
 
@@ -142,7 +151,7 @@ fn overlapping(words: [Word]) -> List<Text> {
   pairs
 }
 
-test "no number or tag is written over another, as random flops heap the family up and wake them" {
+test "no writing lies over other writing, as random flops heap the family up and wake them" {
   set_time_limit(5m)
   tab = open_game_in(each(390, 1280), 800)
   tab.set_reduced_motion(true)
@@ -157,7 +166,7 @@ test "no number or tag is written over another, as random flops heap the family 
       tab.hover(square(turn.flop.name()))
       words = read_picture(tab)
       expect words.size == 35 + 7 + turn.bumped().size
-      expect overlapping(words) == []
+      expect overlapping(read_everything(tab).filter(word => word.text != "YOU")) == []
       warnings += words.count(word => word.text == "wakes!")
       tab.press_in(square(turn.flop.name()), "enter")
       tab.hover(css("h1"))
@@ -166,4 +175,23 @@ test "no number or tag is written over another, as random flops heap the family 
   }
 
   expect warnings >= 10
+}
+
+test "the frame has each column's letter and each row's number, large enough to read on a phone" {
+  tab = open_game_in(each(320, 390, 1280), 800)
+  choose_night(tab, each(1, 14))
+  (names, numbers) = (read_everything(tab).filter(is_on_frame), read_picture(tab))
+  expect names.map(word => word.text).join("") == "ABCDEFG12345"
+
+  // Each is in line with the buttons of all the squares that it names.
+  canvas = tab.bounding_box(css(".picture canvas"))
+  (scale, buttons) = (canvas.width / 800.0, tab.bounding_boxes(css(".squares button")))
+  for i, place in grid.all_squares() {
+    (letter, number) = (names[place.column], names[7 + place.row])
+    expect letter.text + number.text == place.name()
+    expect 0.0 < canvas.x + letter.at.x * scale - buttons[i].x < buttons[i].width
+    expect 0.0 < canvas.y + number.at.y * scale - buttons[i].y < buttons[i].height
+  }
+
+  expect names.all(name => name.size * scale >= 11.0 and numbers.all(it => it.size < name.size))
 }

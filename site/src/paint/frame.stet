@@ -1,10 +1,13 @@
 // The wooden bed frame, and what's on and around it.
 import browser
-import ./pen { disc, glow, line, oval, placed, shape }
+import ./pen { disc, glow, line, oval, placed, shape, write }
+import ../grid { Square, columns, rows }
+import ../surface { middle_of, unsagged }
 
 const wood = "#8a5538"
 const dark_wood = "#5c3526"
 const light_wood = "#b0744b"
+const brass = "#f3cf8a"
 const bulb_colors = ["255 214 130", "255 150 160", "150 225 220"]
 
 pub fn draw_headboard(pen: CanvasRenderingContext2D, clock: F64) {
@@ -12,9 +15,26 @@ pub fn draw_headboard(pen: CanvasRenderingContext2D, clock: F64) {
   shape(pen, "M28 150 V66 Q200 66 280 34 Q400 -8 520 34 Q600 66 772 66 V150 Z", wood)
   line(pen, "M28 66 Q200 66 280 34 Q400 -8 520 34 Q600 66 772 66", light_wood, 9.0)
   shape(pen, "M58 150 V88 Q210 88 288 56 Q400 16 512 56 Q590 88 742 88 V150 Z", dark_wood)
-  shape(pen, "M404 46 A19 19 0 1 0 419 73 A16 16 0 0 1 404 46 Z", "#f3cf8a")
-  for x in [26.0, 774.0] { draw_post(pen, x, 44.0, 120.0) }
+  shape(pen, "M404 46 A19 19 0 1 0 419 73 A16 16 0 0 1 404 46 Z", brass)
+  for x in [26.0, 774.0] {
+    line(pen, "M{x} 150 V640", dark_wood, 30.0)
+    draw_post(pen, x, 44.0, 104.0)
+  }
+
   draw_fairy_lights(pen, clock)
+}
+
+// The columns' letters go along the headboard, and the rows' numbers down the left rail.
+pub fn draw_square_names(pen: CanvasRenderingContext2D, size: F64) {
+  for column in 0..columns {
+    square = Square { column, row: 0 }
+    write(pen, square.column_name(), unsagged(middle_of(square)).x, 102.0, size, brass)
+  }
+
+  for row in 0..rows {
+    square = Square { column: 0, row }
+    write(pen, square.row_name(), 24.0, unsagged(middle_of(square)).y + 8.0, size, brass)
+  }
 }
 
 fn draw_post(pen: CanvasRenderingContext2D, x: F64, y: F64, height: F64) {

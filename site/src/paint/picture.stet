@@ -44,6 +44,7 @@ pub fn draw(
   frame.draw_headboard(pen, clock)
   mattress.draw_mattress(pen, surface)
   frame.draw_footboard(pen)
+  frame.draw_square_names(pen, 21.0 * size)
   draw_bedclothes(pen, scene, scene.figures.filter(it => not it.is_flying()), clock)
   if aimed is some(turn) { forecast.draw_moves(pen, scene, turn) }
   if hinted is some(square) { forecast.draw_hint(pen, surface, square, clock) }
