@@ -51,7 +51,8 @@ It's written in Stet, whose pages are experimental. It has only been tried in Ch
 
 The brief left two things open that shape the game. **A pillow holds its sleeper** until they're
 bounced off it, since otherwise everyone slides into one heap around Dad. And **your space** is two
-marked squares: the gold pillow and the one below it.
+marked squares: the gold pillow and the one below it. Each says YOU while it's empty, over the blanket
+if that's there.
 
 ## What's proved
 
@@ -133,7 +134,8 @@ of pages, which is experimental.
 - Every number and tag on the canvas is read back, with its place, before each flop of each night's
   solution. The tests hear that from the pen, through paint/onlooker.stet, and not from the pixels.
 - The frame's letters and numbers are in line with the squares that they name.
-- No writing lies over other writing, in random games at a phone's size and a laptop's.
+- No writing lies over other writing, and YOU is on each empty square of your space, in random games
+  at a phone's size and a laptop's.
 - The whole bed is painted at several sizes and zooms, the closing banner hides no square in ten
   windows, and each square's button lies where the square is painted as each night starts.
 - Pixels are sampled for two sags' digits, one sleeper's number, the arrows, a hit in each direction,

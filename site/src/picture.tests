@@ -25,6 +25,7 @@ const bounce_arrow = (255, 138, 92)
 const blanket_dot = (184, 69, 92)
 const ink = (43, 33, 64)
 const burst = (255, 243, 107)
+const your_ink = (92, 54, 8)
 const gold = (255, 211, 122)
 
 // The sheet is blue all over, and the blanket's first and fifth patches are salmon.
@@ -60,7 +61,7 @@ test "the blanket is painted where the rolls drag it" {
   tab = open_game()
   choose_night(tab, 2)
   wait(1s)
-  expect is_blanketed(tab, 94.0, 465.0) and not is_blanketed(tab, 94.0, 270.0)
+  expect is_blanketed(tab, 94.0, 465.0) and not is_blanketed(tab, 94.0, 290.0)
 
   // There are four rolls up the bed, and the blanket has room for three.
   flop(tab, "A2")
@@ -236,6 +237,17 @@ test "on the last night, the forecast for D3 shows that Biscuit hits Mum" {
   expect shows_hit(tab, Game(13), "C2", "B1") and not shows_hit(tab, Game(13), "B1", "C2")
 }
 
+// Makes these flops on a night that has just begun, and returns the game that the page should have.
+fn play_flops(tab: BrowserTab, night: Int, flops: Str) -> Game {
+  var game = Game(night - 1)
+  for name in flops.words() {
+    tab.click(square(name))
+    _ = game.flop(helpers.at(name))
+  }
+
+  game
+}
+
 test "a hit is marked in each direction, from where the flight ends" {
   set_time_limit(120s)
   tab = open_game_in(each(390, 1280), 800, pixel_ratio: 2.0)
@@ -247,14 +259,25 @@ test "a hit is marked in each direction, from where the flight ends" {
   ] {
     choose_night(tab, night)
     tab.press("r")
-    var game = Game(night - 1)
-    for name in flops.words() {
-      tab.click(square(name))
-      _ = game.flop(helpers.at(name))
-    }
-
+    game = play_flops(tab, night, flops)
     tab.hover(square(aim))
     wait(400ms)
     expect shows_hit(tab, game, from, to)
   }
+}
+
+test "the blanket doesn't dim the word YOU, on your pillow or below it" {
+  tab = open_game_in(each(390, 1280), 800, pixel_ratio: 2.0)
+  tab.set_reduced_motion(true)
+
+  // F1 drags the first night's blanket over D1, and the last night's starts on E2.
+  (night, flops, name) = each((1, "F1", "D1"), (14, "", "E2"))
+  choose_night(tab, night)
+  bed = play_flops(tab, night, flops).bed
+  expect bed.blanket.covers(helpers.at(name))
+  tab.hover(css("h1"))
+  wait(400ms)
+  at = surface_of(bed).at(middle_of(helpers.at(name)))
+  top = at.y.to_int_clamped(0, 730) - 28
+  expect has_color(tab, at.x, top, top + 26, your_ink) and has_color(tab, at.x, top, top + 26, gold)
 }

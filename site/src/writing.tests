@@ -54,6 +54,11 @@ fn on_sleepers(words: [Word], bed: Bed) -> List<Text> {
   })
 }
 
+fn marked_you(words: [Word], bed: Bed) -> List<Text> {
+  marked = grid.all_squares().filter(place => written_in(words, bed, place, 0.5, 0.35) == "YOU")
+  marked.map(place => place.name())
+}
+
 fn played(bed: Bed, name: Str) -> Bed {
   turn = flop_onto(bed, at(name)) else panic("the flop was refused")
   turn.after()
@@ -166,7 +171,10 @@ test "no writing lies over other writing, as random flops heap the family up and
       tab.hover(square(turn.flop.name()))
       words = read_picture(tab)
       expect words.size == 35 + 7 + turn.bumped().size
-      expect overlapping(read_everything(tab).filter(word => word.text != "YOU")) == []
+      everything = read_everything(tab)
+      expect overlapping(everything) == []
+      yours = [0, 1].map(row => Square { column: bed.your_column, row })
+      expect marked_you(everything, bed) == yours.filter(it => bed.is_free(it)).map(it => it.name())
       warnings += words.count(word => word.text == "wakes!")
       tab.press_in(square(turn.flop.name()), "enter")
       tab.hover(css("h1"))
@@ -194,4 +202,15 @@ test "the frame has each column's letter and each row's number, large enough to 
   }
 
   expect names.all(name => name.size * scale >= 11.0 and numbers.all(it => it.size < name.size))
+}
+
+test "on the last night, YOU shows on the blanket, and aiming at D3 leaves all the writing clear" {
+  tab = open_game_in(each(390, 1280), 800)
+  choose_night(tab, 14)
+  bed = nights[13].bed()
+  expect marked_you(read_everything(tab), bed) == ["E2"]
+  tab.hover(square("D3"))
+  words = read_everything(tab)
+  expect marked_you(words, bed) == ["E2"] and on_sleepers(words, bed)[1] == "1 wakes!"
+  expect overlapping(words) == []
 }

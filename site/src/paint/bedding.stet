@@ -4,6 +4,7 @@ import math { tau }
 import ./mattress { outline }
 import ./pen { disc, line, oval, placed, shape, write }
 import ../bed { Bed, blanket_columns, blanket_rows }
+import ../grid
 import ../scene { Scene, Tug }
 import ../surface { Surface, middle_of }
 
@@ -13,8 +14,7 @@ const patch_colors = ["#ee9580", "#f0c4d6", "#9cc9a6"]
 pub fn draw_pillows(pen: CanvasRenderingContext2D, bed: Bed, surface: Surface) {
   for square in bed.pillows {
     at = surface.at(middle_of(square))
-    is_yours = bed.is_yours(square)
-    color = if is_yours { "#ffd37a" } else { "#fffaf0" }
+    color = if bed.is_yours(square) { "#ffd37a" } else { "#fffaf0" }
     tilt = 0.035 * F64((square.column * 3 + square.row) % 5 - 2)
     placed(pen, at.x, at.y - 15.0, turn: tilt, () => {
       placed(pen, 0.0, 5.0, () => shape(pen, pillow, "rgb(30 24 90 / 0.3)"))
@@ -26,18 +26,25 @@ pub fn draw_pillows(pen: CanvasRenderingContext2D, bed: Bed, surface: Surface) {
         "rgb(120 90 80 / 0.22)",
         2.0,
       )
-      if is_yours { write(pen, "YOU", 0.0, 0.0, 21.0, "#7a4a12") }
     })
   }
 }
 
-pub fn draw_your_space(pen: CanvasRenderingContext2D, bed: Bed, surface: Surface) {
+// This goes over the blanket. Both squares say YOU, so that the word shows if either is empty.
+pub fn draw_your_space(pen: CanvasRenderingContext2D, bed: Bed, surface: Surface, size: F64) {
   edge = outline(surface, F64(bed.your_column) + 0.04, 0.03, 0.92, 1.93)
   shape(pen, edge, "rgb(255 211 122 / 0.16)")
   line(pen, edge, "rgb(70 40 10 / 0.35)", 5.5)
   pen.set_line_dash([10.0, 9.0])
   line(pen, edge, "#ffd37a", 4.0)
   pen.set_line_dash(List<F64>())
+  for square in grid.all_squares().filter(it => bed.is_yours(it) and bed.is_free(it)) {
+    at = surface.at(middle_of(square))
+    placed(pen, at.x, at.y - 15.0, size: size, () => {
+      line(pen, "M-18 0 h36", "#ffd37a", 24.0)
+      write(pen, "YOU", 0.0, 1.0, 19.0, "#5c3608")
+    })
+  }
 }
 
 pub fn blanket_edge(scene: Scene) -> Text {

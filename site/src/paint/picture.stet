@@ -45,7 +45,7 @@ pub fn draw(
   mattress.draw_mattress(pen, surface)
   frame.draw_footboard(pen)
   frame.draw_square_names(pen, 21.0 * size)
-  draw_bedclothes(pen, scene, scene.figures.filter(it => not it.is_flying()), clock)
+  draw_bedclothes(pen, scene, scene.figures.filter(it => not it.is_flying()), size, clock)
   if aimed is some(turn) { forecast.draw_moves(pen, scene, turn) }
   if hinted is some(square) { forecast.draw_hint(pen, surface, square, clock) }
   faded(pen, scene, () => mattress.draw_sag_numbers(pen, surface, scene.bed, 17.0 * size))
@@ -71,7 +71,7 @@ fn faded(pen: CanvasRenderingContext2D, scene: Scene, draw_markings: fn()) {
 }
 
 // Draws the pillows and the blanket, with those who are lying among them.
-fn draw_bedclothes(pen: CanvasRenderingContext2D, scene: Scene, lying: [Figure], clock: F64) {
+fn draw_bedclothes(pen: CanvasRenderingContext2D, scene: Scene, lying: [Figure], size: F64, clock: F64) {
   surface = scene.surface
   bedding.draw_pillows(pen, scene.bed, surface)
   for figure in lying { sleepers.draw_body(pen, figure, surface, clock) }
@@ -84,7 +84,7 @@ fn draw_bedclothes(pen: CanvasRenderingContext2D, scene: Scene, lying: [Figure],
   bedding.draw_pillows(pen, scene.bed, surface)
   pen.restore()
 
-  faded(pen, scene, () => bedding.draw_your_space(pen, scene.bed, surface))
+  faded(pen, scene, () => bedding.draw_your_space(pen, scene.bed, surface, size))
   for figure in lying {
     sleepers.draw_head(pen, figure, surface, clock)
     sleepers.draw_snores(pen, figure, surface, clock)
