@@ -163,6 +163,14 @@ test "the shortcuts do what the help says, and rest while it's open" {
   expect tab.is_visible("Your fortnight")
 }
 
+test "the help explains each mark of the forecast" {
+  tab = open_game()
+  tab.click("How to play")
+  expect tab.texts(css(".forecast b")) == [
+    "orange arrow", "green arrow", "yellow burst", "faint face", "dotted outline", "−1", "wakes!",
+  ]
+}
+
 test "the page fits a phone" {
   tab = open_game()
   tab.resize(360, 740)

@@ -19,3 +19,8 @@ h3 {
 }
 
 section p { margin: 0; }
+
+.forecast ul {
+  margin: 0;
+  padding-inline-start: 1.1rem;
+}

@@ -34,6 +34,22 @@ pub view Help(on.close) {
         "blanket feels one, but every roll drags the blanket a square the same way."
       </Rule>
     </div>
+    <section class="forecast">
+      <h3>"The forecast"</h3>
+      <ul>
+        <li>"An " <b>"orange arrow"</b> " is a bounce, and a " <b>"green arrow"</b> " is a roll."</li>
+        <li>
+          "A " <b>"yellow burst"</b> " is a hit. Its arrow comes from the sleeper who flies, and "
+          "points at the one they fly into."
+        </li>
+        <li>"A " <b>"faint face"</b> " is where that sleeper would end up."</li>
+        <li>"The " <b>"dotted outline"</b> " is where the blanket would end up."</li>
+        <li>
+          "A tag of " <b>"−1"</b> " is on anyone who would be bumped, or " <b>"wakes!"</b>
+          " if that bump would wake them."
+        </li>
+      </ul>
+    </section>
     <div class="keys wide-only">
       <Rule title="Keys">"Tab to the bed, aim with the arrow keys, and flop with Enter."</Rule>
       <shortcuts.Sheet commands={commands}/>
