@@ -26,15 +26,10 @@ the page opens at the first night that isn't won, and no stars are lost. With tw
 with its own night and the latest change is kept. Restart and choosing another night drop the flops
 without asking. If the browser can't save, a notice says so and the game goes on.
 
+Saved scores aren't checked. One that's edited by hand is believed, even if it beats par. If one isn't
+a number, all the stars go, and the old text is kept under "mattress-scores.unread".
+
 It's written in Stet, whose pages are experimental. It has only been tried in Chromium.
-
-## Questions for the owner
-
-- **Should a pillow hold its sleeper?** It does, though the brief says that everybody rolls. Without
-  that rule the nights would have to be designed again.
-- **Should saved scores be checked?** One that's edited by hand is believed, even if it beats par. If one
-  isn't a number, all the stars go, and the old text is kept under "mattress-scores.unread". Saving
-  each win's flops would let each be checked by itself.
 
 ## The rules
 
@@ -45,7 +40,7 @@ It's written in Stet, whose pages are experimental. It has only been tried in Ch
   is bumped too.
 - **Rolls** follow, heaviest first, with the sag worked out again after each. A sleeper rolls once, to
   the deepest of the free squares above, below and beside them, if it's deeper than their own. Ties go
-  up, then left, right and down.
+  up, then left, right and down. A sleeper who has just woken doesn't roll.
 - **The blanket** is dragged one square by every roll, as far as the edge. Nobody under it is bumped.
 - **Waking.** The number above a sleeper is how many more bumps will wake them, which ends the night.
 
@@ -70,7 +65,8 @@ panics.
 - A flop takes one from the number of each sleeper that it bumps, and nothing from anyone else. Nobody
   wakes whose number was above one, who was under the blanket, or who lay more than three squares away.
 - A sleeper rolls only to their lowest free neighbor, only downhill, and at most once in a flop. If
-  they're asleep, have no pillow and have a lower free neighbor, they do roll.
+  they're asleep, have no pillow and have a lower free neighbor, they do roll. If they have a pillow or
+  have just woken, they don't.
 - The rolls go one at a time, heaviest first. Ties go up, then left, right and down.
 - Each roll moves the blanket the same way, unless it would leave the bed.
 - A flop is refused just when its square is taken or the night is over, and then changes nothing.

@@ -23,7 +23,8 @@ pub view Help(on.close) {
       </Rule>
       <Rule title="2. They roll">
         "Heaviest first, each sleeper rolls once to the deepest free square beside them, if it's "
-        "deeper than their own. Ties go up, then left, right and down. A pillow holds them still."
+        "deeper than their own. Ties go up, then left, right and down. A pillow holds them still, "
+        "and a sleeper who has just woken doesn't roll."
       </Rule>
       <Rule title="The sag">
         "A sleeper sags their own square by three times their weight, squares one step away by "
@@ -37,7 +38,9 @@ pub view Help(on.close) {
     <section class="forecast">
       <h3>"The forecast"</h3>
       <ul>
-        <li>"An " <b>"orange arrow"</b> " is a bounce, and a " <b>"green arrow"</b> " is a roll."</li>
+        <li>
+          "An " <b>"orange arrow"</b> " is a bounce, and a " <b>"green arrow"</b> " is a roll."
+        </li>
         <li>
           "A " <b>"yellow burst"</b> " is a hit. Its arrow comes from the sleeper who flies, and "
           "points at the one they fly into."

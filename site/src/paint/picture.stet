@@ -71,7 +71,13 @@ fn faded(pen: CanvasRenderingContext2D, scene: Scene, draw_markings: fn()) {
 }
 
 // Draws the pillows and the blanket, with those who are lying among them.
-fn draw_bedclothes(pen: CanvasRenderingContext2D, scene: Scene, lying: [Figure], size: F64, clock: F64) {
+fn draw_bedclothes(
+  pen: CanvasRenderingContext2D,
+  scene: Scene,
+  lying: [Figure],
+  size: F64,
+  clock: F64,
+) {
   surface = scene.surface
   bedding.draw_pillows(pen, scene.bed, surface)
   for figure in lying { sleepers.draw_body(pen, figure, surface, clock) }
