@@ -2,7 +2,8 @@
 
 A bedtime puzzle, drawn on a canvas. Two parents, three children, a dog and a cat are asleep in one
 soft bed. Flop onto it until every head is on a pillow and there's a space left for you, in few flops
-and without waking anyone. There are fourteen nights, and your best scores are kept in the browser.
+and without waking anyone. There's a fortnight of nights, the page deals more, and your best scores are
+kept in the browser.
 
 Point at an empty square to see what a flop would do, and click to make it. On a touch screen, tap
 once to look and again to flop. With a keyboard, Tab to the bed and use the arrows and Enter. Undo
@@ -21,10 +22,11 @@ A hint keeps you on course if you can still make par. Otherwise it offers a flop
 fewer can win, and failing that, says how many to undo.
 
 A reload reopens the night that you last played or chose, with its flops, even if someone has woken.
-If that night had just been won, or what was kept can't be read or has a flop that the rules refuse,
-the page opens at the first night that isn't won, and no stars are lost. With two tabs, each goes on
-with its own night and the latest change is kept. Restart and choosing another night drop the flops
-without asking. If the browser can't save, a notice says so and the game goes on.
+If that was a night of the fortnight and had just been won, or what was kept can't be read or has a
+flop that the rules refuse, the page opens at the first of the fourteen that isn't won, and no stars
+are lost. With two tabs, each goes on with its own night and the latest change is kept. Restart and
+choosing another night drop the flops without asking. If the browser can't save, a notice says so and
+the game goes on.
 
 Saved scores aren't checked. One that's edited by hand is believed, even if it beats par. If one isn't
 a number, all the stars go, and the old text is kept under "mattress-scores.unread".
@@ -42,12 +44,40 @@ It's written in Stet, whose pages are experimental. It has only been tried in Ch
   the deepest of the free squares above, below and beside them, if it's deeper than their own. Ties go
   up, then left, right and down. A sleeper who has just woken doesn't roll.
 - **The blanket** is dragged one square by every roll, as far as the edge. Nobody under it is bumped.
+  After a flop, the panel names anyone who would have been bumped but for the blanket.
 - **Waking.** The number above a sleeper is how many more bumps will wake them, which ends the night.
 
 The brief left two things open that shape the game. **A pillow holds its sleeper** until they're
 bounced off it, since otherwise everyone slides into one heap around Dad. And **your space** is two
 marked squares: the gold pillow and the one below it. Each says YOU while it's empty, over the blanket
 if that's there.
+
+## Dealt nights
+
+Under the fortnight, Nights deals three kinds: **Calm** has par 2, **Restless** par 3 and **Rowdy**
+par 4. Each is numbered from 1 to 9999, and a name such as "Restless 417" is the same bed for everyone,
+always. Every dealt night has:
+
+- All seven sleepers, at least four of them without a pillow. They have their usual bumps, except that
+  on a Rowdy night just one of them is one bump from waking.
+- Eight to ten pillows, at least four of them in row 1. One of those is yours, with none below it.
+- A true par: it can be won in that many flops, and in no fewer.
+- No win at par that starts with a flop that has nobody in the eight squares around it.
+
+Each kind's row offers the lowest number that you haven't won, or 1 once you've won them all. A number
+is written in plain digits, and spaces around it or zeros before it do no harm. Choosing one by
+keyboard gives the bed the focus. While a night is being dealt the page says "Making the bed…". A press
+that begins then is never a flop, and Undo, Restart and Hint do nothing. You can still choose another
+night.
+
+After a win, "Next night" or a reload opens the next number of that kind, and after 9999 comes 1. Each
+dealt night has its own best score, which doesn't count toward the fortnight's 42 stars.
+
+"Copy link" copies the page's address, ending in `?night=restless-417`, or shows it if the browser
+refuses. Opening a link is like choosing that night. If it's the night that was kept and isn't won, its
+flops are still there, even if someone has woken. A link acts once, since the page takes it out of the
+address bar. One that names no dealt night, in lower case, opens the page as usual and says "There's no
+such night."
 
 ## What's proved
 
