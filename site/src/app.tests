@@ -28,6 +28,19 @@ test "a flop bumps, bounces and rolls the family, and says so" {
   expect score(tab) == "1 flop Par 1"
 }
 
+test "the news says whom the blanket spared, after who was bumped" {
+  tab = open_game()
+  choose_night(tab, 14)
+  tab.click(square("D3"))
+  expect news(tab)
+    == "Bumped: Mum and Ivy. Spared by the blanket: Dad and Biscuit. Bounced: Ivy. Rolled: Pip."
+  choose_night(tab, 7)
+  tab.click(square("C3"))
+  expect news(tab)
+    == "Bumped: Biscuit. Spared by the blanket: Crumpet. Bounced: Biscuit and Crumpet. "
+      + "Rolled: Biscuit, Otis and Crumpet."
+}
+
 test "a flop onto a sleeper is refused, and isn't counted" {
   tab = open_game()
   flop(tab, "C1")

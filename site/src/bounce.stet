@@ -36,6 +36,12 @@ pub spec fn is_bumped(sleeper: Sleeper, bed: Bed, flop: Square) -> Bool {
     and not bed.blanket.covers(sleeper.square)
 }
 
+// Who would have lost a bump, but for the blanket.
+pub spec fn is_spared(sleeper: Sleeper, bed: Bed, flop: Square) -> Bool {
+  (sleeper.square.touches(flop) or is_flown_into(sleeper.square, bed, flop))
+    and not is_bumped(sleeper, bed, flop)
+}
+
 // Someone beside the flop flies straight away from it, until the edge or a sleeper stops them.
 pub fn flight_of(sleeper: Sleeper, bed: Bed, flop: Square) -> Flight {
   claim result.to == sleeper.square or (sleeper.square.touches(flop) and bed.is_free(result.to))

@@ -40,7 +40,8 @@ fn Model.sag(self, x: Int, y: Int) -> Int {
   total
 }
 
-fn Model.land(edit self, x: Int, y: Int) {
+// Returns those whom the blanket spared.
+fn Model.land(edit self, x: Int, y: Int) -> List<Int> {
   start = copy @places
   var bumped = Set<Int>()
   for i, place in start {
@@ -54,10 +55,13 @@ fn Model.land(edit self, x: Int, y: Int) {
     }
   }
 
+  var spared = List<Int>()
   for i in bumped {
     is_tucked_in = 0 <= start[i].0 - @blanket.0 < 3 and 0 <= start[i].1 - @blanket.1 < 2
-    if not is_tucked_in { @bumps[i] -= 1 }
+    if is_tucked_in { spared.push(i) } else { @bumps[i] -= 1 }
   }
+
+  spared.sorted()
 }
 
 fn Model.roll(edit self, i: Int) {
@@ -79,7 +83,7 @@ fn compare_with_model(start: Bed, flops: [u8]) {
     square = grid.all_squares()[Int(number) % 35]
     turn = flop_onto(bed, square) else continue
     bed = turn.after()
-    model.land(square.column, square.row)
+    expect model.land(square.column, square.row) == turn.spared().map(who => Int(who))
     for i in 0..7 { model.roll(i) }
     expect model_of(bed) == model
     expect grid.all_squares().all(it => bed.sag_at(it) == model.sag(it.column, it.row))

@@ -1,6 +1,6 @@
 // One whole flop, from your landing to the last roll.
 import ./bed { Bed, Sleeper }
-import ./bounce { after_bounce, flight_of, is_bumped }
+import ./bounce { after_bounce, flight_of, is_bumped, is_jolted, is_spared }
 import ./family { Member }
 import ./grid { Square }
 import ./roll { after_roll }
@@ -36,6 +36,14 @@ pub fn Turn.after(self) -> read Bed {
 
 pub fn Turn.bumped(self) -> List<Member> {
   who_changed(@before, @stages[0], (was, now) => was.bumps_left != now.bumps_left)
+}
+
+pub fn Turn.spared(self) -> List<Member> {
+  claim result == @before.sleepers.filter(it => is_spared(it, @before, @flop)).map(it => it.who)
+
+  @before.sleepers
+    .filter(it => @before.blanket.covers(it.square) and is_jolted(it.square, @before, @flop))
+    .map(it => it.who)
 }
 
 pub fn Turn.bounced(self) -> List<Member> {

@@ -52,6 +52,13 @@ test "someone who is bounced can then roll" {
   expect roll_call(played(bed_of(". C . . . D [.]"), "A1")) == ["Dad F1 4", "Crumpet E1 2"]
 }
 
+fn spared(sketch: Str, name: Str) -> List<Member>? { flop_onto(bed_of(sketch), at(name))?.spared() }
+
+test "the blanket spares someone who is flown into, but not someone whom nothing reaches" {
+  expect spared("[.]\n.\n.\n. . . C D . M", "C4") == some([:dad])
+  expect spared("[.]\n.\n.\n. . . C D . M", "C3") == some([])
+}
+
 test "you can't flop onto a sleeper, or once the night is over" {
   expect flop_onto(bed_of("D . [.]"), at("A1")) is none
   expect flop_onto(bed_of("(D) . [.]"), at("B1")) is none

@@ -25,11 +25,11 @@ pub fn describe_square(bed: Bed, square: Square) -> Text {
   parts.join(", ")
 }
 
-// As in "Bumped: Dad and Pip. Bounced: Pip. Rolled: Ivy."
+// As in "Bumped: Dad and Pip. Spared by the blanket: Mum. Bounced: Pip. Rolled: Ivy."
 pub fn describe_turn(turn: Turn) -> Text {
   var sentences = List<Text>()
   for (label, members) in [
-    ("Bumped", turn.bumped()), ("Bounced", turn.bounced()), ("Rolled", turn.rolled()),
+    ("Bumped", turn.bumped()), ("Spared by the blanket", turn.spared()), ("Bounced", turn.bounced()), ("Rolled", turn.rolled()),
   ] {
     if not members.is_empty() { sentences.push("{label}: {names(members)}.") }
   }
