@@ -1,7 +1,7 @@
 import ./bed { Bed }
 import ./game { Game }
 import ./grid { Square }
-import ./search { can_win, shortest_route }
+import ./search { can_win, is_won_by, shortest_route }
 import ./turn { flop_onto }
 
 // Searching any deeper would keep the page waiting for seconds.
@@ -30,13 +30,4 @@ pub fn hint_for(game: Game) -> Hint {
   var shared = 0
   while shared < game.flops.size and solution.get(shared) == game.flops[shared] { shared += 1 }
   :go_back(game.flops.size - shared)
-}
-
-fn is_won_by(take bed: Bed, route: [Square]) -> Bool {
-  for square in route {
-    turn = flop_onto(bed, square) else return false
-    bed = turn.after()
-  }
-
-  bed.outcome() == :settled
 }

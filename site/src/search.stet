@@ -13,6 +13,15 @@ pub spec fn can_win(bed: Bed, flops: Int) -> Bool {
   }
 }
 
+pub fn is_won_by(take bed: Bed, route: [Square]) -> Bool {
+  for square in route {
+    turn = flop_onto(bed, square) else return false
+    bed = turn.after()
+  }
+
+  bed.outcome() == :settled
+}
+
 // A shortest list of flops that settles the bed, or none if that takes more than `most_flops`.
 pub fn shortest_route(start: Bed, most_flops: Int) -> List<Square>? {
   claim result is not none or not can_win(start, most_flops)

@@ -29,7 +29,10 @@ pub fn describe_square(bed: Bed, square: Square) -> Text {
 pub fn describe_turn(turn: Turn) -> Text {
   var sentences = List<Text>()
   for (label, members) in [
-    ("Bumped", turn.bumped()), ("Spared by the blanket", turn.spared()), ("Bounced", turn.bounced()), ("Rolled", turn.rolled()),
+    ("Bumped", turn.bumped()),
+    ("Spared by the blanket", turn.spared()),
+    ("Bounced", turn.bounced()),
+    ("Rolled", turn.rolled()),
   ] {
     if not members.is_empty() { sentences.push("{label}: {names(members)}.") }
   }

@@ -1,0 +1,17 @@
+// The names of the dealt nights, such as "Restless 417".
+
+// `on_edge` is how many sleepers start one bump from waking.
+pub table Kind | label: Str | par: Int | on_edge: Int {
+  calm         | "Calm"     | 2        | 0
+  restless     | "Restless" | 3        | 0
+  rowdy        | "Rowdy"    | 4        | 1
+}
+
+pub const last_number = 9999
+
+pub type Number = Int where 1 <= it <= last_number
+
+pub data Deal { kind: Kind, number: Number }
+
+// Scores and the kept night are saved under this.
+pub fn Deal.title(self) -> Text { "{@kind.label} {@number}" }
