@@ -11,7 +11,7 @@ pub data Bookmark { night: Text, flops: List<Square> }
 pub Bookmark is Json
 
 pub fn bookmark_of(game: Game) -> Bookmark {
-  Bookmark { night: game.night().title, flops: game.flops }
+  Bookmark { night: game.puzzle.title(), flops: game.flops }
 }
 
 // Returns none if there's no such night, if the rules refuse a flop, or if the night was won.
@@ -19,7 +19,7 @@ pub fn Bookmark.reopen(self) -> Game? {
   claim if result is some(game) { bookmark_of(game) == self and game.bed.outcome() != :settled }
 
   index = try nights.find_where(night => night.title == @night)
-  game = try Game.resume(index, @flops)
+  game = try Game.resume(:fortnight(index), @flops)
   if game.bed.outcome() == :settled { none } else { game }
 }
 

@@ -23,14 +23,16 @@ pub view Calendar(on.close) {
     </p>
     <ol>
       for index, night in nights key index {
+        is_open = play.game.puzzle == :fortnight(index)
+
         <li>
           <button
             class="plain"
             id="night-{index + 1}"
-            aria-current={if index == play.game.index { "true" } else { "false" }}
-            autofocus={index == play.game.index}
+            aria-current={if is_open { "true" } else { "false" }}
+            autofocus={is_open}
             on.click={
-              play.choose_night(index)
+              play.choose_night(:fortnight(index))
               on.close()
             }
           >

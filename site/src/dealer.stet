@@ -11,7 +11,18 @@ import ./turn { Turn, flop_onto }
 // `route` is a shortest way to win.
 pub data Layout { bed: Bed, route: List<Square> }
 
-pub fn lay_out(deal: Deal) -> Layout {
+pub type Dealt { pub readonly deal: Deal, pub readonly layout: Layout }
+  // It's the one bed that its name gives.
+  claim @layout == lay_out(@deal)
+
+// This can take most of a second.
+pub fn Dealt.new(deal: Deal) -> Dealt {
+  claim result.deal == deal
+
+  Dealt { deal, layout: lay_out(deal) }
+}
+
+fn lay_out(deal: Deal) -> Layout {
   var dice = random.new(deal.kind.par * (last_number + 1) + deal.number)
   loop {
     layout = propose(deal.kind, edit dice) else continue

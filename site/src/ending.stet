@@ -1,6 +1,7 @@
 // The banner at the foot of the bed, for when a night is won or lost.
 import icons { Icon }
 import ./calendar { Stars }
+import ./night { stars_for }
 import ./nights { nights }
 import ./play
 import ./playback
@@ -17,22 +18,18 @@ pub view Ending(on.show_nights) {
 }
 
 view Won(on.show_nights) {
-  (night, flops) = (play.game.night(), play.game.flops.size)
+  (par, flops) = (play.game.puzzle.par(), play.game.flops.size)
 
   <section class="ending" role="alert">
     <div>
-      <h2>"Good night, everyone " <Stars count={night.stars_for(flops)}/></h2>
+      <h2>"Good night, everyone " <Stars count={stars_for(flops, par)}/></h2>
       <p>
         "Settled in {flops.with_noun("flop", "flops")}. "
-        if flops <= night.par() {
-          "It can't be done in fewer."
-        } else {
-          "It can be done in {night.par()}."
-        }
+        if flops <= par { "It can't be done in fewer." } else { "It can be done in {par}." }
       </p>
     </div>
-    if play.game.index + 1 < nights.size {
-      <button class="primary" autofocus on.click={play.start_night(play.game.index + 1)}>
+    if play.game.puzzle is :fortnight(index) and index + 1 < nights.size {
+      <button class="primary" autofocus on.click={play.start_night(:fortnight(index + 1))}>
         "Next night" <Icon name={icons.arrow_right}/>
       </button>
     } else {

@@ -1,17 +1,16 @@
 import ./bed { Bed }
 import ./grid { Square }
-import ./night { Night }
-import ./nights { nights }
+import ./puzzle { Puzzle }
 import ./turn { Turn, flop_onto }
 
-// The sketches are read when the page is built, so a bad one stops the build.
-const first_beds: List<Bed> = nights.map(night => night.bed())
-
-// A night that's being played. `index` is its place in the fortnight.
-pub type Game { pub readonly index: Int, pub readonly bed: Bed, pub readonly flops: List<Square> }
-  claim 0 <= @index < first_beds.size
+// A night that's being played.
+pub type Game {
+  pub readonly puzzle: Puzzle,
+  pub readonly bed: Bed,
+  pub readonly flops: List<Square>,
+}
   // The bed is always just what these flops make of the night's own, and none of them was refused.
-  claim replayed(first_beds[@index], @flops) == @bed
+  claim replayed(@puzzle.first_bed(), @flops) == @bed
 
 spec fn replayed(start: Bed, flops: [Square]) -> Bed? {
   last = flops.last() else return start
@@ -20,24 +19,23 @@ spec fn replayed(start: Bed, flops: [Square]) -> Bed? {
   turn.after()
 }
 
-pub fn Game.new(index: Int) -> Game {
-  claim result.index == index and result.flops.is_empty()
+pub fn Game.new(puzzle: Puzzle) -> Game {
+  claim result.puzzle == puzzle and result.flops.is_empty()
 
-  Game { index, bed: first_beds[index], flops: [] }
+  Game { puzzle, bed: puzzle.first_bed(), flops: [] }
 }
 
 // The game that these flops make of a night, or none if the rules refuse one of them.
-pub fn Game.resume(index: Int, flops: [Square]) -> Game? {
-  require 0 <= index < first_beds.size
-  claim (result is none) == (replayed(first_beds[index], flops) is none)
-  claim if result is some(game) { game.index == index and game.flops == flops }
+pub fn Game.resume(puzzle: Puzzle, flops: [Square]) -> Game? {
+  claim (result is none) == (replayed(puzzle.first_bed(), flops) is none)
+  claim if result is some(game) { game.puzzle == puzzle and game.flops == flops }
 
-  var game = Game(index)
+  var game = Game(puzzle)
   for done, square in flops {
-    invariant game.index == index and game.flops == flops[..done]
+    invariant game.puzzle == puzzle and game.flops == flops[..done]
 
     if game.flop(square) is none {
-      proof stays_refused(first_beds[index], flops, done + 1)
+      proof stays_refused(puzzle.first_bed(), flops, done + 1)
       return none
     }
   }
@@ -52,11 +50,9 @@ proof fn stays_refused(start: Bed, flops: [Square], done: Int) {
   if done < flops.size { stays_refused(start, flops[..flops.size - 1], done) }
 }
 
-pub fn Game.night(self) -> Night { nights[@index] }
-
 pub fn Game.flop(edit self, square: Square) -> Turn? {
   claim result == flop_onto(old @bed, square)
-  claim @index == old @index
+  claim @puzzle == old @puzzle
   claim match result {
     some(turn) => @bed == turn.after() and @flops == old @flops + [square]
     none => identical(self, old self)
@@ -72,12 +68,12 @@ pub fn Game.flop(edit self, square: Square) -> Turn? {
 pub fn Game.take_back(edit self) -> Bool {
   spec made = old @flops
   claim result == not made.is_empty()
-  claim @index == old @index and @flops == made[..max(0, made.size - 1)]
+  claim @puzzle == old @puzzle and @flops == made[..max(0, made.size - 1)]
 
   if @flops.pop() is none { return false }
-  var bed = first_beds[@index]
+  var bed = @puzzle.first_bed()
   for done, square in @flops {
-    invariant replayed(first_beds[@index], @flops[..done]) == bed
+    invariant replayed(@puzzle.first_bed(), @flops[..done]) == bed
 
     turn = flop_onto(bed, square) else panic("a flop that was allowed before has been refused")
     bed = turn.after()

@@ -19,7 +19,7 @@ pub fn hint_for(game: Game) -> Hint {
   // Nobody is sent back from a bed that four flops can win.
   claim if result is :go_back(_) { not can_win(game.bed, 4) }
 
-  solution = game.night().route()
+  solution = game.puzzle.route()
   if game.flops.size < solution.size {
     rest = solution[game.flops.size..]
     if is_won_by(game.bed, rest) { return :flop(rest[0], rest.size) }

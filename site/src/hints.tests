@@ -1,4 +1,6 @@
 import ./bed { Bed, Blanket, Sleeper }
+import ./deal { Deal, Kind }
+import ./dealer { Dealt }
 import ./helpers { at }
 import ./nights { nights }
 
@@ -8,7 +10,7 @@ test "following the hints wins any night, after any flops, as soon as they promi
 ) {
   set_time_limit(120s)
   squares = grid.all_squares()
-  var game = Game(Int(night) % nights.size)
+  var game = Game(:fortnight(Int(night) % nights.size))
   for number in flops { _ = game.flop(squares[Int(number) % squares.size]) }
   follow_hints(game)
 }
@@ -29,7 +31,7 @@ fn follow_hints(take game: Game) {
 }
 
 test "a hint goes on from A4 on the thirteenth night, which is as good as the stored first flop" {
-  var game = Game(12)
+  var game = Game(:fortnight(12))
   _ = game.flop(at("A4"))
   expect hint_for(game) == :flop(at("B3"), 4)
 }
@@ -59,16 +61,27 @@ fn check_hints(
 
 test "from every bed of every night that can still be won at par, the hint keeps to par" {
   set_time_limit(10m)
-  game = Game(each(0..nights.size))
+  game = Game(:fortnight(each(0..nights.size)))
   var known = Map<(List<Sleeper>, Blanket, Int), Bool>()
-  expect check_hints(game, game.night().par(), edit known)
+  expect check_hints(game, game.puzzle.par(), edit known)
 }
 
 test "after any first flop on any night, following the hints wins just when they promise" {
   set_time_limit(120s)
   night = each(0..nights.size)
   for first in grid.all_squares() {
-    var game = Game(night)
+    var game = Game(:fortnight(night))
+    if game.flop(first) is not none { follow_hints(game) }
+  }
+}
+
+test "on a dealt night too, hints keep to par where they can, and win after any first flop" {
+  set_time_limit(5m)
+  start = Game(:dealt(Dealt(Deal { kind: each(Kind.all), number: each(1, 9999) })))
+  var known = Map<(List<Sleeper>, Blanket, Int), Bool>()
+  expect check_hints(start, start.puzzle.par(), edit known)
+  for first in grid.all_squares() {
+    var game = copy start
     if game.flop(first) is not none { follow_hints(game) }
   }
 }

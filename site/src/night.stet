@@ -15,6 +15,6 @@ pub fn Night.route(self) -> List<Square> {
 pub fn Night.par(self) -> Int { @solution.words().list().size }
 
 // A win earns three stars at par, two for up to two flops more, and otherwise one.
-pub fn Night.stars_for(self, flops: Int) -> Int {
-  if flops <= @par() { 3 } else if flops <= @par() + 2 { 2 } else { 1 }
+pub fn stars_for(flops: Int, par: Int) -> Int {
+  if flops <= par { 3 } else if flops <= par + 2 { 2 } else { 1 }
 }

@@ -1,4 +1,5 @@
 import ./family { Member }
+import ./night { stars_for }
 import ./search { shortest_route }
 import ./turn { flop_onto }
 
@@ -37,5 +38,5 @@ test "no two nights share a title, which their scores are saved under" {
 }
 
 test "stars drop after par, and again after two more flops" {
-  expect [2, 3, 4, 5, 50].map(flops => nights[2].stars_for(flops)) == [3, 2, 2, 1, 1]
+  expect [2, 3, 4, 5, 50].map(flops => stars_for(flops, nights[2].par())) == [3, 2, 2, 1, 1]
 }

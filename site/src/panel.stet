@@ -5,12 +5,18 @@ import ./play
 import ./words
 
 pub view Briefing() {
-  night = play.game.night()
-
   <section class="briefing">
-    <p class="eyebrow">"Night {play.game.index + 1} of {nights.size}"</p>
-    <h2>{night.title}</h2>
-    <p>{night.lesson}</p>
+    match play.game.puzzle {
+      :fortnight(index) => {
+        <p class="eyebrow">"Night {index + 1} of {nights.size}"</p>
+        <h2>{nights[index].title}</h2>
+        <p>{nights[index].lesson}</p>
+      }
+      :dealt(night) => {
+        <p class="eyebrow">"A dealt night"</p>
+        <h2>{night.deal.title()}</h2>
+      }
+    }
   </section>
 }
 
@@ -19,7 +25,7 @@ pub view Controls() {
     <p class="score">
       <strong>{play.game.flops.size.with_noun("flop", "flops")}</strong>
       " "
-      <span>"Par {play.game.night().par()}"</span>
+      <span>"Par {play.game.puzzle.par()}"</span>
     </p>
     <Goals/>
     <div class="buttons">

@@ -231,15 +231,15 @@ test "on the last night, the forecast for D3 shows that Biscuit hits Mum" {
   choose_night(tab, 14)
   tab.hover(square("B3"))
   wait(1s)
-  expect not shows_hit(tab, Game(13), "C2", "B1")
+  expect not shows_hit(tab, Game(:fortnight(13)), "C2", "B1")
   tab.hover(square("D3"))
   wait(1s)
-  expect shows_hit(tab, Game(13), "C2", "B1") and not shows_hit(tab, Game(13), "B1", "C2")
+  expect shows_hit(tab, Game(:fortnight(13)), "C2", "B1") and not shows_hit(tab, Game(:fortnight(13)), "B1", "C2")
 }
 
 // Makes these flops on a night that has just begun, and returns the game that the page should have.
 fn play_flops(tab: BrowserTab, night: Int, flops: Str) -> Game {
-  var game = Game(night - 1)
+  var game = Game(:fortnight(night - 1))
   for name in flops.words() {
     tab.click(square(name))
     _ = game.flop(helpers.at(name))

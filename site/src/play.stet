@@ -3,6 +3,7 @@ import ./grid { Square }
 import ./hints
 import ./nightstand
 import ./playback
+import ./puzzle { Puzzle }
 import ./replay
 import ./scorebook
 import ./session
@@ -93,18 +94,18 @@ pub fn give_hint() {
   @news = words.describe_hint(hint)
 }
 
-pub fn start_night(index: Int) {
+pub fn start_night(puzzle: Puzzle) {
   playback.skip()
-  session.start_night(index)
+  session.start_night(puzzle)
   @hinted = none
   @aim = none
   @news = invitation
 }
 
-pub fn restart() { start_night(@game.index) }
+pub fn restart() { start_night(@game.puzzle) }
 
 // Choosing the night that's under way goes on with it.
-pub fn choose_night(index: Int) {
-  is_under_way = index == @game.index and @game.bed.outcome() == :unsettled
-  if is_under_way { nightstand.keep(@game) } else { start_night(index) }
+pub fn choose_night(puzzle: Puzzle) {
+  is_under_way = puzzle == @game.puzzle and @game.bed.outcome() == :unsettled
+  if is_under_way { nightstand.keep(@game) } else { start_night(puzzle) }
 }

@@ -3,13 +3,14 @@
 import ./game { Game }
 import ./grid { Square }
 import ./nightstand
+import ./puzzle { Puzzle }
 import ./scorebook
 import ./turn { Turn, flop_onto }
 
 pub var game = opening_game()
 
 fn opening_game() -> Game {
-  nightstand.reopen() else Game(scorebook.scores.first_unwon() else 0)
+  nightstand.reopen() else Game(:fortnight(scorebook.scores.first_unwon() else 0))
 }
 
 pub fn flop(square: Square) -> Turn? {
@@ -17,7 +18,7 @@ pub fn flop(square: Square) -> Turn? {
   claim result == flop_onto(was.bed, square)
   claim match result {
     some(turn) =>
-      @game.index == was.index and @game.bed == turn.after() and @game.flops == was.flops + [square]
+      @game.puzzle == was.puzzle and @game.bed == turn.after() and @game.flops == was.flops + [square]
     none => @game == was
   }
 
@@ -31,7 +32,7 @@ pub fn flop(square: Square) -> Turn? {
 pub fn take_back() -> Bool {
   spec was = old @game
   claim result == not was.flops.is_empty()
-  claim @game.index == was.index and @game.flops == was.flops[..max(0, was.flops.size - 1)]
+  claim @game.puzzle == was.puzzle and @game.flops == was.flops[..max(0, was.flops.size - 1)]
 
   var next = copy @game
   if not next.take_back() { return false }
@@ -39,11 +40,11 @@ pub fn take_back() -> Bool {
   true
 }
 
-pub fn start_night(index: Int) {
-  claim @game.index == index and @game.flops.is_empty()
+pub fn start_night(puzzle: Puzzle) {
+  claim @game.puzzle == puzzle and @game.flops.is_empty()
 
   // Restarting a night that has no flops changes nothing, so it leaves another tab's night kept.
-  if index != @game.index or not @game.flops.is_empty() { change_to(Game(index)) }
+  if puzzle != @game.puzzle or not @game.flops.is_empty() { change_to(Game(puzzle)) }
 }
 
 fn change_to(next: Game) {
