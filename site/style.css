@@ -96,6 +96,25 @@ h1 {
   aspect-ratio: 800 / 730;
 }
 
+/* While a night is dealt, the last one is out of sight. Its room is kept, so that nothing jumps. */
+.making :is(.picture canvas, .briefing, .score, .goals, .news) { visibility: hidden; }
+
+/* It fades in, so that it doesn't flash by on a night that's ready at once. */
+.making-notice {
+  position: absolute;
+  inset: 0;
+  display: grid;
+  place-items: center;
+  margin: 0;
+  color: var(--gold);
+  font: 1.75rem var(--font-heading);
+  animation: appear 0.3s ease-in;
+}
+
+@keyframes appear {
+  from { opacity: 0; }
+}
+
 @media (max-width: 56rem) and (orientation: portrait), (max-width: 40rem) {
   .room { padding-inline: 0.75rem; }
   .room > header button { padding-inline: 0.5rem; }

@@ -20,7 +20,13 @@ import ./stage { Stage }
 // These claims cover every handler, including any that's added later. Once the page has opened,
 // they leave three ways to come by another game.
 claim never uses game.Game.flop except [session.opening_game, session.flop]
-claim never uses game.Game.new except [session.opening_game, session.start_night]
+
+claim never uses game.Game.new except [
+  session.opening_game,
+  session.start_night,
+  session.start_dealt,
+]
+
 claim never uses game.Game.take_back except [session.take_back]
 
 // Hints and the animation can't make a flop. Which events call finish_press is only tested.
@@ -29,6 +35,7 @@ claim never uses session.flop except [squares.finish_press]
 // Nor can they undo one or start a night, which takes obey or a handler in one of these views.
 claim never uses session.take_back except [obey, Controls, Ending]
 claim never uses session.start_night except [obey, Controls, Ending, Calendar]
+claim never uses session.start_dealt except [Ending, Calendar]
 
 // Nothing else is saved in the browser.
 claim never uses Storage.set except [scorebook.save_if_won, nightstand.keep, sound.toggle]
@@ -77,7 +84,7 @@ view Page() {
         <span class="wide-only">"How to play"</span>
       </button>
     </header>
-    <main>
+    <main class.making={play.is_making}>
       <Briefing/>
       <Stage><Ending on.show_nights={obey(:nights)}/></Stage>
       <Controls/>

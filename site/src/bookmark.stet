@@ -1,6 +1,7 @@
 // What's kept of a game, so that it can be opened again. The bed isn't kept: it's played again from
 // the night's first one, so nothing that's saved can make a bed that the rules wouldn't.
 import json { Json }
+import ./deal { Deal }
 import ./game { Game }
 import ./grid { Square }
 import ./nights { nights }
@@ -13,6 +14,8 @@ pub Bookmark is Json
 pub fn bookmark_of(game: Game) -> Bookmark {
   Bookmark { night: game.puzzle.title(), flops: game.flops }
 }
+
+pub fn start_of(deal: Deal) -> Bookmark { Bookmark { night: deal.title(), flops: [] } }
 
 // Returns none if there's no such night, if the rules refuse a flop, or if the night was won.
 pub fn Bookmark.reopen(self) -> Game? {

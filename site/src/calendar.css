@@ -41,6 +41,44 @@ strong { font-size: 1.5rem; }
   line-height: 1.2;
 }
 
+h3 {
+  margin: 0;
+  font-size: 1.2rem;
+}
+
+.kinds {
+  display: grid;
+  gap: 0.5rem;
+}
+
+form {
+  display: grid;
+  grid-template-columns: minmax(0, 1fr) 4.5rem auto;
+  align-items: center;
+  gap: 0.3rem 0.5rem;
+  padding: 0.4rem 0.6rem;
+  border: 2px solid transparent;
+  border-radius: 0.8rem;
+  background: var(--glass);
+}
+
+form[aria-current="true"] { border-color: var(--gold); }
+
+form :is(h4, p) { margin: 0; }
+
+.about p {
+  color: var(--dim);
+  font-size: 0.85rem;
+}
+
+input { text-align: center; }
+
+.refusal {
+  grid-column: 1 / -1;
+  color: #ff8a96;
+  text-align: end;
+}
+
 .stars {
   color: #7d76b8;
   white-space: nowrap;

@@ -1,9 +1,11 @@
-// The fortnight of nights, to pick from.
+// The fortnight and the dealt nights, to pick from.
 import icons { Icon }
 import widgets/dialog
+import ./deal { Deal, Kind, last_number, number_from }
 import ./nights { nights }
 import ./play
 import ./scorebook
+import ./squares
 
 pub view Calendar(on.close) {
   scores = scorebook.scores
@@ -23,7 +25,7 @@ pub view Calendar(on.close) {
     </p>
     <ol>
       for index, night in nights key index {
-        is_open = play.game.puzzle == :fortnight(index)
+        is_open = not play.is_making and play.game.puzzle == :fortnight(index)
 
         <li>
           <button
@@ -43,7 +45,62 @@ pub view Calendar(on.close) {
         </li>
       }
     </ol>
+    <h3>"Dealt nights"</h3>
+    <div class="kinds">
+      for kind in Kind.all { <KindRow kind={kind} on.close={on.close()}/> }
+    </div>
   </dialog.Dialog>
+}
+
+view KindRow(kind: Kind, on.close) {
+  live progress = scorebook.scores.progress(kind)
+  live is_open = not play.is_making and play.game.puzzle.deal()?.kind == kind
+  var typed = "{@progress.first_unwon else 1}"
+  var is_refused = false
+  var is_by_key = true
+
+  fn choose() {
+    number = number_from(@typed.trim()) else {
+      @is_refused = true
+      return
+    }
+
+    play.choose_dealt(Deal { kind, number })
+    on.close()
+    if @is_by_key { squares.take_focus() }
+  }
+
+  <form
+    id="kind-{kind.name}"
+    aria-label={kind.label}
+    aria-current={if @is_open { "true" } else { "false" }}
+    tabindex="-1"
+    autofocus={@is_open}
+    on.submit={choose()}
+  >
+    <div class="about">
+      <h4>{kind.label}</h4>
+      <p>
+        "Par {kind.par} · {@progress.won.with_commas()} won · "
+        {@progress.stars.with_noun("star", "stars")}
+      </p>
+    </div>
+    <input
+      inputmode="numeric"
+      autocomplete="off"
+      aria-label="{kind.label} number"
+      aria-invalid={@is_refused}
+      value={edit @typed}
+      on.input={@is_refused = false}
+    />
+    // Enter in the field clicks this too, and a key's click counts none.
+    <button aria-label="Play {kind.label}" on.click={@is_by_key = event.click_count == 0}>
+      "Play"
+    </button>
+    if @is_refused {
+      <p class="refusal" role="alert">"Pick a number from 1 to {last_number}."</p>
+    }
+  </form>
 }
 
 pub view Stars(count: Int) {

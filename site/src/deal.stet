@@ -15,3 +15,8 @@ pub data Deal { kind: Kind, number: Number }
 
 // Scores and the kept night are saved under this.
 pub fn Deal.title(self) -> Text { "{@kind.label} {@number}" }
+
+pub fn Deal.next(self) -> Deal { Deal { ..self, number: @number % last_number + 1 } }
+
+// Reads plain digits, with no sign, point or spaces.
+pub fn number_from(text: Str) -> Number? { Number.of(try text.bytes.parse_digits(10)) }

@@ -8,7 +8,7 @@ import ./playback
 import ./words
 
 pub view Ending(on.show_nights) {
-  if playback.playing is none {
+  if playback.playing is none and not play.is_making {
     match play.game.bed.outcome() {
       :unsettled => {}
       :settled => <Won on.show_nights={on.show_nights()}/>
@@ -28,14 +28,20 @@ view Won(on.show_nights) {
         if flops <= par { "It can't be done in fewer." } else { "It can be done in {par}." }
       </p>
     </div>
-    if play.game.puzzle is :fortnight(index) and index + 1 < nights.size {
-      <button class="primary" autofocus on.click={play.start_night(:fortnight(index + 1))}>
-        "Next night" <Icon name={icons.arrow_right}/>
+    match play.game.puzzle {
+      :dealt(night) => <NextNight on.click={play.start_dealt(night.deal.next())}/>
+      :fortnight(index) if index + 1 < nights.size => <NextNight
+        on.click={play.start_night(:fortnight(index + 1))}
+      />
+      :fortnight(_) => <button class="primary" autofocus on.click={on.show_nights()}>
+        "See your fortnight"
       </button>
-    } else {
-      <button class="primary" autofocus on.click={on.show_nights()}>"See your fortnight"</button>
     }
   </section>
+}
+
+view NextNight(...button) {
+  <button class="primary" autofocus ...>"Next night" <Icon name={icons.arrow_right}/></button>
 }
 
 view Lost() {

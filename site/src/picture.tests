@@ -234,7 +234,8 @@ test "on the last night, the forecast for D3 shows that Biscuit hits Mum" {
   expect not shows_hit(tab, Game(:fortnight(13)), "C2", "B1")
   tab.hover(square("D3"))
   wait(1s)
-  expect shows_hit(tab, Game(:fortnight(13)), "C2", "B1") and not shows_hit(tab, Game(:fortnight(13)), "B1", "C2")
+  expect shows_hit(tab, Game(:fortnight(13)), "C2", "B1")
+    and not shows_hit(tab, Game(:fortnight(13)), "B1", "C2")
 }
 
 // Makes these flops on a night that has just begun, and returns the game that the page should have.

@@ -1,4 +1,6 @@
 // What the player can do to the night that's being played, and what they're told about it.
+import ./bookmark { bookmark_of }
+import ./deal { Deal }
 import ./grid { Square }
 import ./hints
 import ./nightstand
@@ -14,6 +16,7 @@ const invitation = "Pick an empty square to flop on. Get every head onto a pillo
   + "and leave the space marked YOU empty."
 
 pub live game = session.game
+pub live is_making = session.making is not none
 
 // What has just happened, in words.
 pub var news = invitation
@@ -37,8 +40,8 @@ pub fn aim_at(square: Square?) {
 // The square that the latest hint suggested, until the bed changes.
 pub var hinted: Square? = none
 
-pub live can_hint = @game.bed.outcome() != :settled
-pub live can_undo = not @game.flops.is_empty()
+pub live can_hint = not @is_making and @game.bed.outcome() != :settled
+pub live can_undo = not @is_making and not @game.flops.is_empty()
 
 // The panel follows the picture, so that it doesn't give away how a flop ends.
 pub live shown_bed = match playback.playing {
@@ -86,6 +89,7 @@ pub fn give_hint() {
   // A hint is asked for by a key or a button too, so app.stet's claims would allow these.
   claim never uses session.take_back
   claim never uses session.start_night
+  claim never uses session.start_dealt
 
   if not @can_hint { return }
   playback.skip()
@@ -95,17 +99,42 @@ pub fn give_hint() {
 }
 
 pub fn start_night(puzzle: Puzzle) {
-  playback.skip()
+  forget_the_night()
   session.start_night(puzzle)
+}
+
+pub fn start_dealt(deal: Deal) {
+  forget_the_night()
+  session.start_dealt(deal)
+}
+
+fn forget_the_night() {
+  playback.skip()
   @hinted = none
   @aim = none
   @news = invitation
 }
 
-pub fn restart() { start_night(@game.puzzle) }
+pub fn restart() {
+  if not @is_making { start_night(@game.puzzle) }
+}
+
+live is_under_way = not @is_making and @game.bed.outcome() == :unsettled
 
 // Choosing the night that's under way goes on with it.
 pub fn choose_night(puzzle: Puzzle) {
-  is_under_way = puzzle == @game.puzzle and @game.bed.outcome() == :unsettled
-  if is_under_way { nightstand.keep(@game) } else { start_night(puzzle) }
+  if @is_under_way and puzzle == @game.puzzle {
+    nightstand.keep(bookmark_of(@game))
+  } else {
+    start_night(puzzle)
+  }
+}
+
+pub fn choose_dealt(deal: Deal) {
+  if session.making == deal { return }
+  if not @is_making and @game.puzzle.deal() == deal {
+    choose_night(@game.puzzle)
+  } else {
+    start_dealt(deal)
+  }
 }

@@ -1,5 +1,9 @@
 // The game that's on the page. Only this file can change it, so it holds nothing but the three
 // changes: a flop, an undo and the start of a night. Each is kept in the browser as it's made.
+import worker
+import ./bookmark { bookmark_of, start_of }
+import ./deal { Deal }
+import ./dealer { Dealt }
 import ./game { Game }
 import ./grid { Square }
 import ./nightstand
@@ -9,19 +13,24 @@ import ./turn { Turn, flop_onto }
 
 pub var game = opening_game()
 
+// The dealt night that's being made. Until it's ready, `game` is out of sight and takes no flops.
+pub var making: Deal? = none
+
 fn opening_game() -> Game {
   nightstand.reopen() else Game(:fortnight(scorebook.scores.first_unwon() else 0))
 }
 
 pub fn flop(square: Square) -> Turn? {
   spec was = old @game
-  claim result == flop_onto(was.bed, square)
+  claim result == if @making is none { flop_onto(was.bed, square) } else { none }
   claim match result {
-    some(turn) =>
-      @game.puzzle == was.puzzle and @game.bed == turn.after() and @game.flops == was.flops + [square]
+    some(turn) => @game.puzzle == was.puzzle
+      and @game.bed == turn.after()
+      and @game.flops == was.flops + [square]
     none => @game == was
   }
 
+  if @making is not none { return none }
   var next = copy @game
   turn = try next.flop(square)
   change_to(next)
@@ -31,9 +40,11 @@ pub fn flop(square: Square) -> Turn? {
 // Returns false if there's no flop to take back.
 pub fn take_back() -> Bool {
   spec was = old @game
-  claim result == not was.flops.is_empty()
-  claim @game.puzzle == was.puzzle and @game.flops == was.flops[..max(0, was.flops.size - 1)]
+  claim result == (not was.flops.is_empty() and @making is none)
+  claim @game.puzzle == was.puzzle
+  claim @game.flops == was.flops[..was.flops.size - (if result { 1 } else { 0 })]
 
+  if @making is not none { return false }
   var next = copy @game
   if not next.take_back() { return false }
   change_to(next)
@@ -41,13 +52,41 @@ pub fn take_back() -> Bool {
 }
 
 pub fn start_night(puzzle: Puzzle) {
-  claim @game.puzzle == puzzle and @game.flops.is_empty()
+  claim @game.puzzle == puzzle and @game.flops.is_empty() and @making is none
 
   // Restarting a night that has no flops changes nothing, so it leaves another tab's night kept.
-  if puzzle != @game.puzzle or not @game.flops.is_empty() { change_to(Game(puzzle)) }
+  if puzzle == @game.puzzle and @game.flops.is_empty() and @making is none { return }
+  make.stop()
+  @making = none
+  change_to(Game(puzzle))
+}
+
+// The choice is kept at once, so a reload that comes before the bed is ready still opens it.
+pub fn start_dealt(deal: Deal) {
+  nightstand.keep(start_of(deal))
+  make(deal)
+}
+
+action make(deal: Deal) {
+  restart if running
+
+  @making = deal
+  night = await dealt_aside(deal)
+  @game = Game(:dealt(night))
+  @making = none
+}
+
+// Deals in a worker if one will start, so that the page can go on.
+fn dealt_aside(deal: Deal) -> Dealt {
+  if await worker.run(() => Dealt(deal)) is some(night) { return night }
+  night = Dealt(deal)
+
+  // Presses have been held up meanwhile, and have to arrive before the bed is ready.
+  await sleep(50ms)
+  night
 }
 
 fn change_to(next: Game) {
-  nightstand.keep(next)
+  nightstand.keep(bookmark_of(next))
   @game = next
 }

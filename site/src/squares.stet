@@ -9,9 +9,14 @@ import ./words
 var cursor = Square { column: 3, row: 2 }
 
 // A tap notes where the aim was as the finger came down, since the focus moves it before the click.
-type Press = mouse_or_key | tap(aim: Square?)
+// A press that began while the bed was being made is too early, however late it ends.
+type Press = mouse_or_key | tap(aim: Square?) | too_early
 
 var press = Press.mouse_or_key
+
+fn begin_press(how: Press) {
+  @press = if play.is_making { :too_early } else { how }
+}
 
 fn finish_press(square: Square, event: PointerEvent) {
   match @press {
@@ -19,6 +24,9 @@ fn finish_press(square: Square, event: PointerEvent) {
 
     // A double click is one flop.
     :mouse_or_key => if event.click_count < 2 { play.flop(square) }
+
+    // The focus has aimed at the square, which mustn't count as a first tap.
+    :too_early => play.aim_at(none)
   }
 
   @press = :mouse_or_key
@@ -38,7 +46,8 @@ pub view Squares() {
     class="squares"
     role="group"
     aria-label="Squares of the bed"
-    on.pointerdown={@press = if event.touch { :tap(play.aim) } else { :mouse_or_key }}
+    on.pointerdown={begin_press(if event.touch { :tap(play.aim) } else { :mouse_or_key })}
+    on.keydown={if not event.repeat { begin_press(:mouse_or_key) }}
     on.pointercancel={@press = :mouse_or_key}
     on.keydown.up.prevent={move_cursor(:up)}
     on.keydown.left.prevent={move_cursor(:left)}
@@ -61,7 +70,9 @@ view SquareButton(square: Square, sheet: Surface) {
     id="square-{square.name()}"
     class="plain"
     class.taken={not play.game.bed.is_free(square)}
-    aria-label={words.describe_square(play.game.bed, square)}
+    aria-label={
+      if play.is_making { square.name() } else { words.describe_square(play.game.bed, square) }
+    }
     tabindex={if square == @cursor { 0 } else { -1 }}
     style.left="{100.0 * left / picture_width}%"
     style.width="{100.0 * (right - left) / picture_width}%"

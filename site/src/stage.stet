@@ -41,6 +41,7 @@ pub view Stage(children: view()) {
         aria-label="The family bed"
         on.mount={await keep_painting(element)}
       ></canvas>
+      if play.is_making { <p class="making-notice" role="status">"Making the bed…"</p> }
       <Squares/>
     </div>
     children()

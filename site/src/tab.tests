@@ -1,5 +1,6 @@
 // Steps and questions that the page tests share.
-import test_tabs { BrowserTab, TestColor, css, open_blank_tab, open_tab, wait }
+import test_tabs { BrowserTab, TestColor, becomes_true, css, open_blank_tab, open_tab, wait }
+import ./deal { Kind }
 
 // Few frames are drawn, so that waiting is quick.
 pub fn open_game() -> BrowserTab {
@@ -43,4 +44,43 @@ pub fn painted(tab: BrowserTab, x: F64, y: F64) -> TestColor {
   canvas = css(".picture canvas")
   scale = tab.bounding_box(canvas).width / 800.0
   tab.color_at(canvas, x * scale, y * scale)
+}
+
+// Asks for a dealt night, which is still being made when this returns.
+pub fn ask_for(tab: BrowserTab, kind: Str, number: Str) {
+  tab.click("Nights")
+  tab.type("{kind} number", number)
+  tab.click("Play {kind}")
+}
+
+pub fn wait_for_bed(tab: BrowserTab) {
+  expect becomes_true(2s, () => not tab.is_visible("Making the bed…"))
+}
+
+pub fn play_dealt(tab: BrowserTab, kind: Str, number: Int) {
+  ask_for(tab, kind, "{number}")
+  wait_for_bed(tab)
+}
+
+// The night's name and its flops, as in "Calm 1, 0 flops".
+pub fn heading(tab: BrowserTab) -> Text { tab.texts(css(".briefing h2, .score strong")).join(", ") }
+
+// The square that the latest hint named.
+pub fn hinted(tab: BrowserTab) -> Text { Text(news(tab)["Flop on the star, at ".size..][..2]) }
+
+pub fn follow_hints(tab: BrowserTab, flops: Int) {
+  tab.set_reduced_motion(true)
+  for _ in 0..flops {
+    tab.click("Hint")
+    tab.click(square(hinted(tab)))
+  }
+}
+
+// Each kind's row in Nights, with the number that it offers.
+pub fn kind_rows(tab: BrowserTab) -> List<Text> {
+  tab.click("Nights")
+  facts = tab.texts(css(".about p"))
+  rows = Kind.all.map(kind => "{kind.label} {tab.value("{kind.label} number")}: {facts[Int(kind)]}")
+  tab.click("Close")
+  rows
 }

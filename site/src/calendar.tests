@@ -1,0 +1,127 @@
+// These choose dealt nights, and play them.
+import test_tabs { BrowserTab, css, wait }
+import ./tab {
+  ask_for, choose_night, follow_hints, heading, kind_rows, news, open_game, play_dealt, score,
+  square, wait_for_bed,
+}
+
+with test_tabs
+
+test "Restless 1 is won by the hints, leads to Restless 2, and counts apart from the fortnight" {
+  tab = open_game()
+  expect kind_rows(tab) == [
+    "Calm 1: Par 2 · 0 won · 0 stars",
+    "Restless 1: Par 3 · 0 won · 0 stars",
+    "Rowdy 1: Par 4 · 0 won · 0 stars",
+  ]
+  tab.click("Nights")
+  tab.click("Play Restless")
+  wait_for_bed(tab)
+  expect heading(tab) == "Restless 1, 0 flops" and score(tab) == "0 flops Par 3"
+  tab.click("Hint")
+  expect news(tab).ends_with("You can be in bed in 3 flops.")
+  follow_hints(tab, 3)
+  expect tab.name_of(css(".ending .stars")) == "3 of 3 stars"
+  tab.click("Next night")
+  wait_for_bed(tab)
+  expect heading(tab) == "Restless 2, 0 flops"
+  expect kind_rows(tab) == [
+    "Calm 1: Par 2 · 0 won · 0 stars",
+    "Restless 2: Par 3 · 1 won · 3 stars",
+    "Rowdy 1: Par 4 · 0 won · 0 stars",
+  ]
+  tab.click("Nights")
+  expect tab.texts(css(".total")) == ["0 of 42 stars."]
+}
+
+test "anything but a whole number from 1 to 9999 is refused, and typing sets off no shortcut" {
+  set_time_limit(120s)
+  tab = open_game()
+  choose_night(tab, 13)
+  tab.click(square("B1"))
+  kept = tab.stored(:local, "mattress-night")
+  tab.click("Nights")
+  for typed in ["0", "10000", "2.5", "", "-1", "1e3", "1 2", "urhmn?", "99999999999999999999"] {
+    tab.type("Calm number", typed)
+    expect tab.count(css(".refusal")) == 0
+    tab.click("Play Calm")
+    expect tab.texts(css(".refusal")) == ["Pick a number from 1 to 9999."]
+  }
+
+  tab.click("Close")
+  expect heading(tab) == "Too much cake, 1 flop" and tab.stored(:local, "mattress-night") == kept
+  expect tab.attribute("Sound", "aria-pressed") == "true"
+  ask_for(tab, "Calm", " 007 ")
+  wait_for_bed(tab)
+  expect heading(tab) == "Calm 7, 0 flops"
+}
+
+test "choosing the dealt night that's under way goes on with it, and Restart starts it again" {
+  tab = open_game()
+  play_dealt(tab, "Restless", 417)
+  follow_hints(tab, 1)
+  play_dealt(tab, "Restless", 417)
+  expect heading(tab) == "Restless 417, 1 flop"
+  tab.click("Restart")
+  expect heading(tab) == "Restless 417, 0 flops"
+}
+
+test "while the bed is being made, nothing is a flop, an undo, a restart or a hint" {
+  tab = open_game()
+  tab.set_reduced_motion(true)
+  tab.click(square("A5"))
+  ask_for(tab, "Rowdy", "12")
+
+  // D2 would win the night that was left.
+  tab.click(square("D2"))
+  for key in ["enter", "space", "u", "r", "h"] { tab.press(key) }
+  for _ in 0..2 { tab.tap(square("D2")) }
+  expect tab.is_visible("Making the bed…") and not tab.is_visible("Lights out")
+  wait_for_bed(tab)
+  expect heading(tab) == "Rowdy 12, 0 flops" and news(tab).starts_with("Pick an empty square")
+  expect tab.stored(:local, "mattress-scores") is none
+}
+
+test "a press that begins while the bed is being made isn't a flop, though it ends afterward" {
+  tab = open_game()
+  target = square("A5")
+  ask_for(tab, "Rowdy", "12")
+  how = each("mouse", "finger", "space")
+  match how {
+    "mouse" => {
+      tab.hover(target)
+      tab.pointer_down()
+      wait_for_bed(tab)
+      tab.pointer_up()
+    }
+    "finger" => {
+      tab.finger_down(target, 20.0, 20.0)
+      wait_for_bed(tab)
+      tab.finger_up()
+
+      // Nor was it the first of two taps.
+      tab.tap(target)
+    }
+    else => {
+      tab.focus(target)
+      tab.key_down("space")
+      wait_for_bed(tab)
+      tab.key_up("space")
+    }
+  }
+
+  expect heading(tab) == "Rowdy 12, 0 flops"
+  tab.press_in(target, "enter")
+  expect heading(tab) == "Rowdy 12, 1 flop"
+}
+
+test "a night that's chosen while another is being made takes its place" {
+  tab = open_game()
+  ask_for(tab, "Rowdy", "12")
+  is_dealt = each(false, true)
+  if is_dealt { ask_for(tab, "Calm", "3") } else { choose_night(tab, 1) }
+  wait(1s)
+  title = if is_dealt { "Calm 3" } else { "Lights out" }
+  expect heading(tab) == "{title}, 0 flops"
+  expect tab.stored(:local, "mattress-night") == `{"night":"` + title + `","flops":[]}`
+}
