@@ -1,8 +1,9 @@
 // These choose dealt nights, and play them.
 import test_tabs { BrowserTab, css, wait }
+import ./helpers { at }
 import ./tab {
-  ask_for, choose_night, follow_hints, heading, kind_rows, news, open_game, play_dealt, score,
-  square, wait_for_bed,
+  ask_for, choose_night, follow_hints, heading, hinted, kind_rows, news, open_game, open_game_in,
+  play_dealt, score, square, wait_for_bed,
 }
 
 with test_tabs
@@ -124,4 +125,94 @@ test "a night that's chosen while another is being made takes its place" {
   title = if is_dealt { "Calm 3" } else { "Lights out" }
   expect heading(tab) == "{title}, 0 flops"
   expect tab.stored(:local, "mattress-night") == `{"night":"` + title + `","flops":[]}`
+}
+
+test "the panel gives a dealt night's best stars, once the winning flop has played" {
+  tab = open_game()
+  best = css(".briefing .stars")
+  play_dealt(tab, "Calm", 9999)
+  follow_hints(tab, 1)
+  tab.set_reduced_motion(false)
+  tab.click("Hint")
+  tab.click(square(hinted(tab)))
+  expect tab.name_of(best) == "0 of 3 stars"
+  wait(6s)
+  expect tab.name_of(best) == "3 of 3 stars"
+  tab.click("Next night")
+  wait_for_bed(tab)
+  expect heading(tab) == "Calm 1, 0 flops" and tab.name_of(best) == "0 of 3 stars"
+}
+
+fn tab_to(tab: BrowserTab, target: Str) {
+  for _ in 0..30 {
+    if not tab.is_focused(target) { tab.press("tab") }
+  }
+
+  expect tab.is_focused(target)
+}
+
+test "Rowdy 12 can be chosen and won by keyboard alone" {
+  set_time_limit(120s)
+  tab = open_game()
+  tab.set_reduced_motion(true)
+  tab_to(tab, "Nights")
+  tab.press("enter")
+  tab_to(tab, "Rowdy number")
+  for key in each("end 2 enter", "end 2 tab space").words() { tab.press(key) }
+  wait_for_bed(tab)
+  expect heading(tab) == "Rowdy 12, 0 flops"
+  var cursor = at("D3")
+  for _ in 0..4 {
+    tab.press("h")
+    goal = at(hinted(tab))
+    for _ in cursor.column..goal.column { tab.press("right") }
+    for _ in goal.column..cursor.column { tab.press("left") }
+    for _ in cursor.row..goal.row { tab.press("down") }
+    for _ in goal.row..cursor.row { tab.press("up") }
+    tab.press("enter")
+    cursor = goal
+  }
+
+  expect tab.name_of(css(".ending .stars")) == "3 of 3 stars"
+  tab.press("enter")
+  wait_for_bed(tab)
+  expect heading(tab) == "Rowdy 13, 0 flops" and tab.is_focused(square(cursor.name()))
+}
+
+// None of these parts is outside the window's width, cut off, or over another.
+fn expect_room_for(tab: BrowserTab, parts: Str, width: Int) {
+  boxes = tab.bounding_boxes(css(parts))
+  expect not tab.overflows_horizontally(css("html"))
+  for i, box in boxes {
+    expect 0.0 <= box.x and box.x + box.width <= F64(width)
+    expect not boxes[..i].any(other => other.overlaps(box))
+  }
+}
+
+test "Rowdy 12 can be chosen and won by touch, with room for everything on a phone" {
+  set_time_limit(120s)
+  width = each(390, 320)
+  tab = open_game_in(width, 800)
+  tab.set_reduced_motion(true)
+  tab.tap("Nights")
+  tab.type("Calm number", "0")
+  tab.tap("Play Calm")
+  expect_room_for(tab, "dialog :is(h2, h3, h4, p, input, button)", width)
+  expect not tab.overflows_horizontally(css("dialog"))
+  tab.type("Rowdy number", "12")
+  tab.tap("Play Rowdy")
+  wait_for_bed(tab)
+  expect heading(tab) == "Rowdy 12, 0 flops" and tab.count(css(".squares :focus")) == 0
+  for _ in 0..4 {
+    tab.tap("Hint")
+    target = square(hinted(tab))
+    for _ in 0..2 { tab.tap(target) }
+  }
+
+  expect tab.name_of(css(".ending .stars")) == "3 of 3 stars"
+  expect_room_for(
+    tab,
+    ".briefing h2, .dealt > *, .squares [tabindex='0'], .ending, .controls",
+    width,
+  )
 }

@@ -6,6 +6,6 @@ import ./game { Game }
 // It's apart from the scores, so that no stars are lost if it can't be read.
 live saved = storage.slot<Bookmark?>("mattress-night", none)
 
-pub fn keep(bookmark: Bookmark) { @saved.set(bookmark) }
+pub fn keep(take bookmark: Bookmark) { @saved.set(bookmark) }
 
 pub fn reopen() -> Game? { @saved.value?.reopen() }

@@ -21,6 +21,15 @@ h2 {
   line-height: 1.4;
 }
 
+.dealt {
+  display: flex;
+  flex-wrap: wrap;
+  align-items: center;
+  justify-content: space-between;
+  gap: 0.4rem;
+  color: var(--dim);
+}
+
 .controls {
   grid-area: controls;
   display: grid;

@@ -1,5 +1,6 @@
 // The panel beside the bed, which says how the night is going.
 import icons { Icon }
+import ./calendar { Stars }
 import ./nights { nights }
 import ./play
 import ./words
@@ -15,6 +16,9 @@ pub view Briefing() {
       :dealt(night) => {
         <p class="eyebrow">"A dealt night"</p>
         <h2>{night.deal.title()}</h2>
+        <div class="dealt">
+          <span>"Your best " <Stars count={play.shown_stars}/></span>
+        </div>
       }
     }
   </section>

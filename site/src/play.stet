@@ -49,6 +49,12 @@ pub live shown_bed = match playback.playing {
   none => @game.bed
 }
 
+// So do a dealt night's best stars, though a win is saved at once.
+pub live shown_stars = if playback.playing is none { @best_stars } else { @stars_before_flop }
+
+live best_stars = @game.puzzle.deal().map(deal => scorebook.scores.dealt_stars(deal)) else 0
+var stars_before_flop = 0
+
 // A finger can't hover, so its first tap only aims.
 pub fn try_out(square: Square) {
   playback.skip()
@@ -74,6 +80,7 @@ pub fn flop(square: Square) {
   @hinted = none
   @aim = none
   @news = words.describe_turn(turn)
+  @stars_before_flop = @best_stars
   scorebook.save_if_won(@game)
   playback.start(turn)
 }
