@@ -18,24 +18,21 @@ import ./squares
 import ./stage { Stage }
 
 // These claims cover every handler, including any that's added later. Once the page has opened,
-// they leave three ways to come by another game.
-claim never uses game.Game.flop except [session.opening_game, session.flop]
-
-claim never uses game.Game.new except [
-  session.opening_game,
-  session.start_night,
-  session.start_dealt,
-]
-
+// they leave four ways to come by another game: a flop, an undo, a restart or another of the
+// fortnight, and a dealt night.
+claim never uses game.Game.flop except [session.opening_game, session.make, session.flop]
+claim never uses game.Game.new except [session.opening_game, session.make, session.start_night]
 claim never uses game.Game.take_back except [session.take_back]
 
 // Hints and the animation can't make a flop. Which events call finish_press is only tested.
 claim never uses session.flop except [squares.finish_press]
 
-// Nor can they undo one or start a night, which takes obey or a handler in one of these views.
+// Nor can they undo one or start a night, which takes obey, opening the page, or a handler in one
+// of these views.
 claim never uses session.take_back except [obey, Controls, Ending]
 claim never uses session.start_night except [obey, Controls, Ending, Calendar]
 claim never uses session.start_dealt except [Ending, Calendar]
+claim never uses session.reopen_dealt except [open_page]
 
 // Nothing else is saved in the browser.
 claim never uses Storage.set except [scorebook.save_if_won, nightstand.keep, sound.toggle]
@@ -46,6 +43,8 @@ type Sheet = nights | help
 
 var sheet: Sheet? = none
 var keys = shortcuts.Listener()
+
+task open_page { session.reopen_dealt() }
 
 fn obey(order: Order) {
   match order {

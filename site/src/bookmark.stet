@@ -1,32 +1,55 @@
 // What's kept of a game, so that it can be opened again. The bed isn't kept: it's played again from
 // the night's first one, so nothing that's saved can make a bed that the rules wouldn't.
 import json { Json }
-import ./deal { Deal }
+import ./deal { Deal, deal_titled }
+import ./dealer { Dealt }
 import ./game { Game }
 import ./grid { Square }
 import ./nights { nights }
+import ./puzzle { Puzzle }
 
 // A night goes by its title, as it does in the scores.
 pub data Bookmark { night: Text, flops: List<Square> }
 
 pub Bookmark is Json
 
+// A dealt night that's won is kept as the start of the next.
 pub fn bookmark_of(game: Game) -> Bookmark {
+  if game.puzzle.deal() is some(deal) and game.bed.outcome() == :settled {
+    return start_of(deal.next())
+  }
+
   Bookmark { night: game.puzzle.title(), flops: game.flops }
 }
 
 pub fn start_of(deal: Deal) -> Bookmark { Bookmark { night: deal.title(), flops: [] } }
 
-// Returns none if there's no such night, if the rules refuse a flop, or if the night was won.
+// The night that has to be dealt before this can be reopened, if there is one.
+pub fn Bookmark.deal(self) -> Deal? { deal_titled(@night) }
+
+// Reopens a night of the fortnight.
 pub fn Bookmark.reopen(self) -> Game? {
   claim if result is some(game) { bookmark_of(game) == self and game.bed.outcome() != :settled }
 
-  index = try nights.find_where(night => night.title == @night)
-  game = try Game.resume(:fortnight(index), @flops)
+  @reopen_on(:fortnight(try nights.find_where(night => night.title == @night)))
+}
+
+// Returns none if it's of another night, if the rules refuse a flop, or if the night was won.
+pub fn Bookmark.reopen_on(self, puzzle: Puzzle) -> Game? {
+  claim if result is some(game) { bookmark_of(game) == self and game.bed.outcome() != :settled }
+
+  if puzzle.title() != @night { return none }
+  game = try Game.resume(puzzle, @flops)
   if game.bed.outcome() == :settled { none } else { game }
 }
 
 // No game that's still to be won is lost or changed by being kept.
 pub proof fn reopens_as_it_was(game: Game) {
-  claim bookmark_of(game).reopen() == if game.bed.outcome() == :settled { none } else { some(game) }
+  spec kept = bookmark_of(game)
+  spec is_won = game.bed.outcome() == :settled
+  claim match game.puzzle.deal() {
+    none => kept.deal() is none and kept.reopen() == if is_won { none } else { some(game) }
+    some(deal) if is_won => kept.deal() == deal.next() and kept.flops.is_empty()
+    some(deal) => kept.deal() == deal and kept.reopen_on(:dealt(Dealt(deal))) == game
+  }
 }

@@ -20,3 +20,8 @@ pub fn Deal.next(self) -> Deal { Deal { ..self, number: @number % last_number + 
 
 // Reads plain digits, with no sign, point or spaces.
 pub fn number_from(text: Str) -> Number? { Number.of(try text.bytes.parse_digits(10)) }
+
+pub fn deal_titled(title: Str) -> Deal? {
+  (label, some(digits)) = title.cut(' ') else return none
+  Deal { kind: try Kind.all.first_where(it => it.label == label), number: try number_from(digits) }
+}

@@ -97,6 +97,7 @@ pub fn give_hint() {
   claim never uses session.take_back
   claim never uses session.start_night
   claim never uses session.start_dealt
+  claim never uses session.reopen_dealt
 
   if not @can_hint { return }
   playback.skip()

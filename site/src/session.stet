@@ -1,7 +1,7 @@
 // The game that's on the page. Only this file can change it, so it holds nothing but the three
 // changes: a flop, an undo and the start of a night. Each is kept in the browser as it's made.
 import worker
-import ./bookmark { bookmark_of, start_of }
+import ./bookmark { Bookmark, bookmark_of, start_of }
 import ./deal { Deal }
 import ./dealer { Dealt }
 import ./game { Game }
@@ -17,7 +17,7 @@ pub var game = opening_game()
 pub var making: Deal? = none
 
 fn opening_game() -> Game {
-  nightstand.reopen() else Game(:fortnight(scorebook.scores.first_unwon() else 0))
+  nightstand.kept()?.reopen() else Game(:fortnight(scorebook.scores.first_unwon() else 0))
 }
 
 pub fn flop(square: Square) -> Turn? {
@@ -64,15 +64,22 @@ pub fn start_night(puzzle: Puzzle) {
 // The choice is kept at once, so a reload that comes before the bed is ready still opens it.
 pub fn start_dealt(deal: Deal) {
   nightstand.keep(start_of(deal))
-  make(deal)
+  make(deal, start_of(deal))
 }
 
-action make(deal: Deal) {
+// A dealt night takes time, so opening_game couldn't reopen it. If its flops are refused, that game
+// is the one to play.
+pub fn reopen_dealt() {
+  kept = nightstand.kept() else return
+  if kept.deal() is some(deal) { make(deal, kept) }
+}
+
+action make(deal: Deal, bookmark: Bookmark) {
   restart if running
 
   @making = deal
   night = await dealt_aside(deal)
-  @game = Game(:dealt(night))
+  if bookmark.reopen_on(:dealt(night)) is some(reopened) { @game = reopened }
   @making = none
 }
 

@@ -2,9 +2,14 @@ import json
 import random
 import test_tabs { BrowserTab, browser_only, css }
 import ./bed { Bed }
+import ./deal { Deal }
+import ./dealer { Dealt }
 import ./grid
 import ./nights { nights }
-import ./tab { choose_night, open_game, open_game_in, score, square }
+import ./tab {
+  ask_for, choose_night, follow_hints, heading, kind_rows, open_game, open_game_in, play_dealt,
+  reload, score, square,
+}
 import ./turn { flop_onto }
 import ./words
 
@@ -176,6 +181,69 @@ test "the game goes on when the browser has no room to keep it" {
   flop_at_once(tab, "A5 A5")
   tab.click("Undo")
   expect night_and_score(tab) == "Night 1 of 14, 1 flop"
+}
+
+test "a reload keeps a dealt night and its flops, and shows no other night meanwhile" {
+  tab = open_game()
+  play_dealt(tab, "Restless", 417)
+  follow_hints(tab, 1)
+  always(() => not tab.is_visible("Lights out"), () => reload(tab))
+  expect heading(tab) == "Restless 417, 1 flop"
+  tab.click("Undo")
+  expect_bed(tab, Dealt(Deal { kind: :restless, number: 417 }).layout.bed)
+}
+
+test "a reload while the bed is being made opens the night that was chosen" {
+  tab = open_game()
+  ask_for(tab, "Rowdy", "12")
+  reload(tab)
+  expect heading(tab) == "Rowdy 12, 0 flops"
+}
+
+test "a reload after a dealt night's win opens the next, and winning again adds nothing" {
+  set_time_limit(120s)
+  tab = open_game()
+  play_dealt(tab, "Calm", 9999)
+  follow_hints(tab, 2)
+  reload(tab)
+  expect heading(tab) == "Calm 1, 0 flops"
+  play_dealt(tab, "Calm", 9999)
+  expect tab.name_of(css(".briefing .stars")) == "3 of 3 stars"
+  follow_hints(tab, 2)
+  expect kind_rows(tab)[0] == "Calm 1: Par 2 · 1 won · 3 stars"
+
+  // Taking the win back keeps the night again, and its stars.
+  tab.click("Undo")
+  reload(tab)
+  expect heading(tab) == "Calm 9999, 1 flop"
+  play_dealt(tab, "Restless", 9999)
+  expect tab.name_of(css(".briefing .stars")) == "0 of 3 stars"
+  expect tab.stored(:local, "mattress-scores") == `{"best":{"Calm 9999":2}}`
+}
+
+test "a kept dealt night that doesn't exist, or that the rules refuse, is dropped" {
+  tab = open_game()
+  dad = Dealt(Deal { kind: :calm, number: 5 }).layout.bed.sleepers[0].square
+  for text in [kept("Calm 5", dad.column, dad.row), kept("Calm 0", 0, 0), kept("Calm 05", 0, 0)] {
+    tab.store(:local, "mattress-night", text)
+    reload(tab)
+    expect heading(tab) == "Lights out, 0 flops"
+  }
+}
+
+test "two tabs that are dealt nights at once both keep their stars, and the latest change is kept" {
+  set_time_limit(120s)
+  (first, second) = (open_game(), open_game())
+  ask_for(first, "Calm", "1")
+  play_dealt(second, "Restless", 1)
+  follow_hints(first, 1)
+  follow_hints(second, 3)
+  expect heading(first) == "Calm 1, 1 flop"
+  follow_hints(first, 1)
+  reload(second)
+  expect heading(second) == "Calm 2, 0 flops"
+  expect kind_rows(second)[..2]
+    == ["Calm 2: Par 2 · 1 won · 3 stars", "Restless 2: Par 3 · 1 won · 3 stars"]
 }
 
 // This takes minutes, so only `stet test --browser` runs it.

@@ -57,6 +57,11 @@ pub fn wait_for_bed(tab: BrowserTab) {
   expect becomes_true(2s, () => not tab.is_visible("Making the bed…"))
 }
 
+pub fn reload(tab: BrowserTab) {
+  tab.reload()
+  wait_for_bed(tab)
+}
+
 pub fn play_dealt(tab: BrowserTab, kind: Str, number: Int) {
   ask_for(tab, kind, "{number}")
   wait_for_bed(tab)
