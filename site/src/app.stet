@@ -6,6 +6,7 @@ import ./ending { Ending }
 import ./game
 import ./help { Help }
 import ./keyboard
+import ./links { BrowserCopier, Copier }
 import ./nightstand
 import ./paint/onlooker { Nobody, Onlooker }
 import ./panel { Briefing, Controls }
@@ -32,19 +33,23 @@ claim never uses session.flop except [squares.finish_press]
 claim never uses session.take_back except [obey, Controls, Ending]
 claim never uses session.start_night except [obey, Controls, Ending, Calendar]
 claim never uses session.start_dealt except [Ending, Calendar]
+claim never uses session.start_linked except [open_page]
 claim never uses session.reopen_dealt except [open_page]
 
 // Nothing else is saved in the browser.
 claim never uses Storage.set except [scorebook.save_if_won, nightstand.keep, sound.toggle]
 
 with Onlooker = Nobody {}
+with Copier = BrowserCopier {}
 
 type Sheet = nights | help
 
 var sheet: Sheet? = none
 var keys = shortcuts.Listener()
 
-task open_page { session.reopen_dealt() }
+task open_page {
+  if not links.follow() { session.reopen_dealt() }
+}
 
 fn obey(order: Order) {
   match order {

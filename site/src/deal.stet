@@ -16,6 +16,8 @@ pub data Deal { kind: Kind, number: Number }
 // Scores and the kept night are saved under this.
 pub fn Deal.title(self) -> Text { "{@kind.label} {@number}" }
 
+pub fn Deal.link_name(self) -> Text { "{@kind.name}-{@number}" }
+
 pub fn Deal.next(self) -> Deal { Deal { ..self, number: @number % last_number + 1 } }
 
 // Reads plain digits, with no sign, point or spaces.
@@ -24,4 +26,9 @@ pub fn number_from(text: Str) -> Number? { Number.of(try text.bytes.parse_digits
 pub fn deal_titled(title: Str) -> Deal? {
   (label, some(digits)) = title.cut(' ') else return none
   Deal { kind: try Kind.all.first_where(it => it.label == label), number: try number_from(digits) }
+}
+
+pub fn deal_linked(name: Str) -> Deal? {
+  (kind, some(digits)) = name.cut('-') else return none
+  Deal { kind: try Kind.from_name(kind), number: try number_from(digits) }
 }

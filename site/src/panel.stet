@@ -1,6 +1,7 @@
 // The panel beside the bed, which says how the night is going.
 import icons { Icon }
 import ./calendar { Stars }
+import ./links { CopyLink }
 import ./nights { nights }
 import ./play
 import ./words
@@ -18,6 +19,7 @@ pub view Briefing() {
         <h2>{night.deal.title()}</h2>
         <div class="dealt">
           <span>"Your best " <Stars count={play.shown_stars}/></span>
+          <CopyLink deal={night.deal} key={night.deal.title()}/>
         </div>
       }
     }

@@ -21,6 +21,8 @@ pub live is_making = session.making is not none
 // What has just happened, in words.
 pub var news = invitation
 
+pub fn tell(text: Str) { @news = text }
+
 // The square that's being pointed at.
 pub var aim: Square? = none
 
@@ -97,7 +99,6 @@ pub fn give_hint() {
   claim never uses session.take_back
   claim never uses session.start_night
   claim never uses session.start_dealt
-  claim never uses session.reopen_dealt
 
   if not @can_hint { return }
   playback.skip()

@@ -61,25 +61,39 @@ pub fn start_night(puzzle: Puzzle) {
   change_to(Game(puzzle))
 }
 
-// The choice is kept at once, so a reload that comes before the bed is ready still opens it.
-pub fn start_dealt(deal: Deal) {
-  nightstand.keep(start_of(deal))
-  make(deal, start_of(deal))
+pub fn start_dealt(deal: Deal) { choose(deal, start_of(deal)) }
+
+// A link goes on with its night, if that's the one that was kept.
+pub fn start_linked(deal: Deal) {
+  kept = nightstand.kept() else start_of(deal)
+  choose(deal, if kept.night == deal.title() { kept } else { start_of(deal) })
 }
 
-// A dealt night takes time, so opening_game couldn't reopen it. If its flops are refused, that game
-// is the one to play.
+// The choice is kept at once, so a reload that comes before the bed is ready still opens it.
+fn choose(deal: Deal, bookmark: Bookmark) {
+  nightstand.keep(bookmark)
+  make(deal, bookmark, was_chosen: true)
+}
+
+// A dealt night takes time, so opening_game couldn't reopen it.
 pub fn reopen_dealt() {
   kept = nightstand.kept() else return
-  if kept.deal() is some(deal) { make(deal, kept) }
+  if kept.deal() is some(deal) { make(deal, kept, was_chosen: false) }
 }
 
-action make(deal: Deal, bookmark: Bookmark) {
+// If the flops are refused, a night that was chosen starts afresh, and a reload stays with
+// opening_game's.
+action make(deal: Deal, bookmark: Bookmark, was_chosen: Bool) {
   restart if running
 
   @making = deal
   night = await dealt_aside(deal)
-  if bookmark.reopen_on(:dealt(night)) is some(reopened) { @game = reopened }
+  if bookmark.reopen_on(:dealt(night)) is some(reopened) {
+    @game = reopened
+  } else if was_chosen {
+    change_to(Game(:dealt(night)))
+  }
+
   @making = none
 }
 

@@ -1,0 +1,7 @@
+label { flex-basis: 100%; }
+
+textarea {
+  min-height: 0;
+  resize: none;
+  word-break: break-all;
+}
