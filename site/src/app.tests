@@ -184,6 +184,13 @@ test "the help explains each mark of the forecast" {
   ]
 }
 
+test "the help explains dealt nights, with each kind's par" {
+  tab = open_game()
+  tab.click("How to play")
+  expect tab.is_visible(css(".help h3", text: "Dealt nights"))
+  expect tab.has_text(css(".help"), "Calm has par 2, Restless par 3 and Rowdy par 4")
+}
+
 test "the page fits a phone" {
   tab = open_game()
   tab.resize(360, 740)

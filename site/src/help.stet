@@ -53,6 +53,12 @@ pub view Help(on.close) {
         </li>
       </ul>
     </section>
+    <Rule title="Dealt nights">
+      "Under the fortnight, Nights deals more: Calm has par 2, Restless par 3 and Rowdy par 4, with "
+      "someone one bump from waking. Each kind is numbered from 1 to 9999, and a name is the same bed "
+      "for everyone, so Copy link shares it. It can always be won at par, and never in fewer. "
+      "Its stars are kept apart from the fortnight's."
+    </Rule>
     <div class="keys wide-only">
       <Rule title="Keys">"Tab to the bed, aim with the arrow keys, and flop with Enter."</Rule>
       <shortcuts.Sheet commands={commands}/>
