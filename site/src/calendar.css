@@ -42,7 +42,7 @@ strong { font-size: 1.5rem; }
 }
 
 h3 {
-  margin: 0;
+  margin: 1.1rem 0 0.5rem;
   font-size: 1.2rem;
 }
 
@@ -70,6 +70,8 @@ form :is(h4, p) { margin: 0; }
   color: var(--dim);
   font-size: 0.85rem;
 }
+
+form button { align-self: center; }
 
 input { text-align: center; }
 

@@ -62,6 +62,7 @@ view KindRow(kind: Kind, on.close) {
   fn choose() {
     number = number_from(@typed.trim()) else {
       @is_refused = true
+      Window.scroll_into_view("kind-{kind.name}")
       return
     }
 

@@ -216,3 +216,22 @@ test "Rowdy 12 can be chosen and won by touch, with room for everything on a pho
     width,
   )
 }
+
+test "the last row's refusal is in sight on a phone" {
+  tab = open_game_in(390, 800)
+  ask_for(tab, "Rowdy", "0")
+  (sheet, refusal) = (tab.bounding_box(css("dialog")), tab.bounding_box(css(".refusal")))
+  expect refusal.y + refusal.height <= sheet.y + sheet.height
+}
+
+test "holding Enter on a number doesn't go on to flop on the bed" {
+  tab = open_game()
+  tab.press_in(square("G5"), "n")
+  tab.focus("Calm number")
+  tab.key_down("enter")
+  wait_for_bed(tab)
+  for _ in 0..3 { tab.key_repeat("enter") }
+  tab.key_up("enter")
+  expect tab.is_focused(square("G5")) and not tab.name_of(square("G5")).contains("bump")
+  expect heading(tab) == "Calm 1, 0 flops"
+}
