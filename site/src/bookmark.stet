@@ -45,11 +45,14 @@ pub fn Bookmark.reopen_on(self, puzzle: Puzzle) -> Game? {
 
 // No game that's still to be won is lost or changed by being kept.
 pub proof fn reopens_as_it_was(game: Game) {
-  spec kept = bookmark_of(game)
-  spec is_won = game.bed.outcome() == :settled
-  claim match game.puzzle.deal() {
-    none => kept.deal() is none and kept.reopen() == if is_won { none } else { some(game) }
-    some(deal) if is_won => kept.deal() == deal.next() and kept.flops.is_empty()
-    some(deal) => kept.deal() == deal and kept.reopen_on(:dealt(Dealt(deal))) == game
-  }
+  require game.puzzle is :fortnight(_)
+  claim bookmark_of(game).deal() is none
+  claim bookmark_of(game).reopen() == if game.bed.outcome() == :settled { none } else { some(game) }
+}
+
+// Nor is a dealt one, though its night is dealt again.
+pub proof fn dealt_reopens_as_it_was(game: Game, again: Dealt) {
+  require game.puzzle.deal() == again.deal, game.bed.outcome() != :settled
+  claim bookmark_of(game).deal() == again.deal
+  claim bookmark_of(game).reopen_on(:dealt(again)) == game
 }

@@ -18,7 +18,11 @@ pub fn Deal.title(self) -> Text { "{@kind.label} {@number}" }
 
 pub fn Deal.link_name(self) -> Text { "{@kind.name}-{@number}" }
 
-pub fn Deal.next(self) -> Deal { Deal { ..self, number: @number % last_number + 1 } }
+pub fn Deal.next(self) -> Deal {
+  claim result.kind == @kind and result.number == if @number == 9999 { 1 } else { @number + 1 }
+
+  Deal { ..self, number: @number % last_number + 1 }
+}
 
 // Reads plain digits, with no sign, point or spaces.
 pub fn number_from(text: Str) -> Number? { Number.of(try text.bytes.parse_digits(10)) }
@@ -31,4 +35,10 @@ pub fn deal_titled(title: Str) -> Deal? {
 pub fn deal_linked(name: Str) -> Deal? {
   (kind, some(digits)) = name.cut('-') else return none
   Deal { kind: try Kind.from_name(kind), number: try number_from(digits) }
+}
+
+// A title or a link leads back to its own night, so no two nights share one.
+pub proof fn names_read_back(deal: Deal) {
+  claim deal_titled(deal.title()) == deal
+  claim deal_linked(deal.link_name()) == deal
 }

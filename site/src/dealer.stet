@@ -3,7 +3,7 @@
 import random { Rng }
 import ./bed { Bed, Blanket, Sleeper, are_apart, blanket_columns, blanket_rows }
 import ./deal { Deal, Kind, last_number }
-import ./fairness { is_fair }
+import ./fairness { has_true_par, is_fair }
 import ./family { Member }
 import ./grid { Square, columns, rows }
 import ./turn { Turn, flop_onto }
@@ -14,6 +14,8 @@ pub data Layout { bed: Bed, route: List<Square> }
 pub type Dealt { pub readonly deal: Deal, pub readonly layout: Layout }
   // It's the one bed that its name gives.
   claim @layout == lay_out(@deal)
+  claim is_fair(@layout.bed, @layout.route, @deal.kind)
+  claim has_true_par(@layout.bed, @deal.kind.par)
 
 // This can take most of a second.
 pub fn Dealt.new(deal: Deal) -> Dealt {
@@ -23,6 +25,8 @@ pub fn Dealt.new(deal: Deal) -> Dealt {
 }
 
 fn lay_out(deal: Deal) -> Layout {
+  claim is_fair(result.bed, result.route, deal.kind)
+
   var dice = random.new(deal.kind.par * (last_number + 1) + deal.number)
   loop {
     layout = propose(deal.kind, edit dice) else continue

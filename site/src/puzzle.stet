@@ -46,3 +46,8 @@ pub fn Puzzle.par(self) -> Int {
 pub fn Puzzle.deal(self) -> Deal? {
   if self is :dealt(night) { night.deal } else { none }
 }
+
+// No two nights share a title, so a score or a kept game is never taken for another night's.
+pub proof fn titles_differ(one: Puzzle, other: Puzzle) {
+  claim (one.title() == other.title()) == (one == other)
+}

@@ -13,13 +13,12 @@ pub spec fn can_win(bed: Bed, flops: Int) -> Bool {
   }
 }
 
-pub fn is_won_by(take bed: Bed, route: [Square]) -> Bool {
-  for square in route {
-    turn = flop_onto(bed, square) else return false
-    bed = turn.after()
-  }
+pub fn is_won_by(bed: Bed, route: [Square]) -> Bool {
+  claim if result and not route.is_empty() { can_win(bed, route.size) }
 
-  bed.outcome() == :settled
+  first = route.first() else return bed.outcome() == :settled
+  turn = flop_onto(bed, first) else return false
+  is_won_by(turn.after(), route[1..])
 }
 
 // A shortest list of flops that settles the bed, or none if that takes more than `most_flops`.

@@ -22,7 +22,7 @@ fn opening_game() -> Game {
 
 pub fn flop(square: Square) -> Turn? {
   spec was = old @game
-  claim result == if @making is none { flop_onto(was.bed, square) } else { none }
+  claim result == if (old @making) is none { flop_onto(was.bed, square) } else { none }
   claim match result {
     some(turn) => @game.puzzle == was.puzzle
       and @game.bed == turn.after()
@@ -40,7 +40,7 @@ pub fn flop(square: Square) -> Turn? {
 // Returns false if there's no flop to take back.
 pub fn take_back() -> Bool {
   spec was = old @game
-  claim result == (not was.flops.is_empty() and @making is none)
+  claim result == (not was.flops.is_empty() and (old @making) is none)
   claim @game.puzzle == was.puzzle
   claim @game.flops == was.flops[..was.flops.size - (if result { 1 } else { 0 })]
 
@@ -57,8 +57,8 @@ pub fn start_night(puzzle: Puzzle) {
   // Restarting a night that has no flops changes nothing, so it leaves another tab's night kept.
   if puzzle == @game.puzzle and @game.flops.is_empty() and @making is none { return }
   make.stop()
-  @making = none
   change_to(Game(puzzle))
+  @making = none
 }
 
 pub fn start_dealt(deal: Deal) { choose(deal, start_of(deal)) }
