@@ -67,8 +67,9 @@ fn wins_by_waiting(bed: Bed, flops: Int) -> Bool {
     }
   } by {
     if is_beside_nobody(square, bed) and flop_onto(bed, square) is some(other) {
-      stirs_nobody(bed, idle)
+      // Neither flop stirs anyone, so the rolls start from the same bed.
       stirs_nobody(bed, square)
+      stirs_nobody(bed, idle)
       rolls_alike(turn, other, bed.sleepers.size)
     }
   }
