@@ -2,12 +2,14 @@
 import random
 import test_tabs { BoundingBox, BrowserTab, css, wait }
 import ./bed { Bed }
+import ./deal { Deal }
+import ./dealer { Dealt }
 import ./grid { Square }
 import ./helpers { at }
 import ./nights { nights }
 import ./paint/onlooker { Nobody, Onlooker, Word }
 import ./surface { Point, surface_of }
-import ./tab { choose_night, open_game, open_game_in, square }
+import ./tab { choose_night, open_game, open_game_in, play_dealt, square }
 import ./turn { flop_onto }
 
 with test_tabs, Onlooker = Nobody {}
@@ -213,4 +215,22 @@ test "on the last night, YOU shows on the blanket, and aiming at D3 leaves all t
   words = read_everything(tab)
   expect marked_you(words, bed) == ["E2"] and on_sleepers(words, bed)[1] == "1 wakes!"
   expect overlapping(words) == []
+}
+
+test "a dealt night is painted and forecast as any other, with no writing over other writing" {
+  set_time_limit(120s)
+  tab = open_game_in(390, 800)
+  tab.set_reduced_motion(true)
+  play_dealt(tab, "Rowdy", 12)
+  layout = Dealt(Deal { kind: :rowdy, number: 12 }).layout
+  var bed = layout.bed
+  for place in layout.route {
+    turn = flop_onto(bed, place) else panic("the flop was refused")
+    tab.hover(square(place.name()))
+    words = read_picture(tab)
+    expect sags(words, bed) == grid.all_squares().map(it => "{bed.sag_at(it)}")
+    expect words.size == 35 + 7 + turn.bumped().size and overlapping(read_everything(tab)) == []
+    tab.click(square(place.name()))
+    bed = turn.after()
+  }
 }
