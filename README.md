@@ -15,6 +15,7 @@ Holding U undoes flop after flop, and any other shortcut acts once however long 
     stet test           # the page tests need Chromium
     stet test --browser # adds a game of 1,001 flops, which takes minutes
     stet prove
+    slow/every_night.sh # deals all 29,997 nights, which takes three minutes
     stet release        # writes the site to site/dist
 
 Squares are named by the letters A to G on the headboard and the numbers 1 to 5 down the left rail.
@@ -79,6 +80,13 @@ flops are still there, even if someone has woken. A link acts once, since the pa
 address bar. One that names no dealt night, in lower case, opens the page as usual and says "There's no
 such night."
 
+The dealer seeds Stet's `random` with the name, scatters the family, flops at random and puts pillows
+where they end up. It does that again until a bed passes the check in fairness.stet. So a change to the
+dealer, the check, the rules or `random` can alter the beds, and the scores and links that people have
+would then stand for others. The tests hold fingerprints of the beds: **if one fails, undo the change.**
+A night is dealt in a worker, or on the page if none will start. The slowest, Rowdy 2973, takes about
+half a second.
+
 ## What's proved
 
 These hold for every bed and every flop, in code that runs to its end. Nothing proves that it never
@@ -91,7 +99,8 @@ panics.
 - A flight goes straight away from the flop, never passes over anybody, and is cut short only by the
   edge or a sleeper.
 - A sleeper is bumped just when they're beside the flop or someone flies into them, and they aren't
-  under the blanket.
+  under the blanket. Those who count as spared are just the ones whom only the blanket kept from a
+  bump. Putting that into words is only tested.
 - A flop takes one from the number of each sleeper that it bumps, and nothing from anyone else. Nobody
   wakes whose number was above one, who was under the blanket, or who lay more than three squares away.
 - A sleeper rolls only to their lowest free neighbor, only downhill, and at most once in a flop. If
@@ -107,20 +116,33 @@ The helpers that these claims share with the code, such as the distance between 
 free, around a flop or under the blanket, have claims of their own. Each sleeper's weight and bounce
 are taken from the table in family.stet, whose numbers are only tested.
 
+**Dealt nights**
+
+- A dealt night can be won in its kind's par, and in no fewer flops. No win at par starts with a flop
+  that's beside nobody. The dealer checks each bed before it's dealt, and it's proved that no other bed
+  gets through. That it always finds one is only tested, for every name.
+- A dealt night's bed depends on nothing but its name. That it's the same in a browser as in the tests,
+  and the same as it was before a change, is only tested.
+- No two nights share a title, which is what scores and the kept night are saved under. A dealt night's
+  title and its link's ending read back as that night. Reading and writing the address are only tested.
+
 **The page's game**
 
 - The bed is always just what the counted flops make of the night's first bed.
 - A flop adds the square that it's given. An undo takes off just the last flop, whenever there is one,
-  however many came before. Starting a night leaves no flops.
-- What's kept of a game that isn't won reopens as just that game. Whatever was kept, a game that's
-  reopened has that night and those flops, and isn't won. That each change is written to the browser,
-  and read back as the page opens, is only tested.
-- Only session.stet can change the game, and it holds just those three changes. No handler can come by
-  a new game in another way, though a function added to that file could put back an old copy.
+  however many came before. Neither changes anything while a bed is being made. Starting one of the
+  fortnight, or restarting any night, leaves no flops. How a dealt night starts is only tested.
+- What's kept of a game that isn't won reopens as just that game, once its night has been dealt again
+  if it needs to be. Whatever was kept, a game that's reopened has that night and those flops, and
+  isn't won. That each change is written to the browser, and read back as the page opens, is only
+  tested.
+- Only session.stet can change the game, and it holds just a flop, an undo and opening a night. No
+  handler can come by a new game in another way, though a function added to that file could put back an
+  old copy.
 - A flop is only made through the function that finishes a press on a square. An undo or a new night
   only comes through the function that obeys the shortcuts, or from the panel, the banner or the
-  calendar. The code for hints and the animation does none of these. Which event calls which function
-  is only tested, and that includes that pointing changes nothing.
+  calendar, or as the page opens. The code for hints and the animation does none of these. Which event
+  calls which function is only tested, and that includes that pointing changes nothing.
 - A score is recorded only for a game that's won, under that night, and as the number of flops that won
   it. Recording keeps the better score, and leaves other nights' alone. That it's recorded in the saved
   scores, that those are read back, and how many stars it earns are only tested.
@@ -147,18 +169,24 @@ of pages, which is experimental.
 
 - The nights' sketches are read as the page is built. One that's too big, or has no pillow for you,
   stops the build.
+- A dealt night's sleepers, bumps and pillows are checked against the list above each time it's dealt.
 - That a hint isn't asked for on a night that's won is checked on every call.
 
 ## What's only tested
 
 - Random games, on the nights and on beds that are dealt at random, are compared with a second, plain
   version of all the rules.
-- Every night can be won at par, and an exhaustive search finds no shorter way.
+- Each of the fourteen can be won at par, and an exhaustive search finds no shorter way.
+- Numbers 1 to 100 and 9999 of each kind have all that's promised, by a second search. They vary, and
+  match their fingerprints. slow/every_night.sh, which the gate doesn't run, finds that all 29,997
+  differ and match theirs.
+- Choosing a dealt night, its row's figures, "Next night", links, and presses while the bed is being
+  made. Dealing with no worker was only tried by hand.
 - Following the hints wins, in as many flops as they promise. From every bed that can still be won at
-  par, they keep to par.
+  par, on the fourteen and on six dealt nights, they keep to par.
 - The animation joins up, and ends at the real bed.
-- Every number and tag on the canvas is read back, with its place, before each flop of each night's
-  solution. The tests hear that from the pen, through paint/onlooker.stet, and not from the pixels.
+- Every number and tag on the canvas is read back, with its place, before each flop of the fourteen
+  solutions. The tests hear that from the pen, through paint/onlooker.stet, and not from the pixels.
 - The frame's letters and numbers are in line with the squares that they name.
 - No writing lies over other writing, and YOU is on each empty square of your space, in random games
   at a phone's size and a laptop's.
@@ -179,10 +207,11 @@ It's all in site/src.
 | Part | Files |
 |-|-|
 | Rules | grid, family, bed, bounce, roll, turn, game, scores, bookmark |
-| Puzzles | nights, night, sketch, search, hints |
+| Puzzles | puzzle, nights, night, sketch, search, hints |
+| Dealing | deal, dealer, fairness |
 | From a bed to a picture | surface, scene, replay, paint/ |
 | State | session, scorebook, nightstand, play, playback, sound |
-| Views and their text | app, stage, squares, keyboard, panel, roster, ending, calendar, help, commands, words |
+| Views and their text | app, stage, squares, keyboard, panel, roster, ending, calendar, links, help, commands, words |
 
 The page uses Stet's look, icons, dialog and shortcuts. It leaves out five parts that might have fitted.
 extra/undo keeps a limited number of copies, and a game already lists every flop that led to it.
