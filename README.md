@@ -9,7 +9,8 @@ Point at an empty square to see what a flop would do, and click to make it. On a
 once to look and again to flop. With a keyboard, Tab to the bed and use the arrows and Enter. Undo
 and hints cost nothing, and Undo goes back to the start of the night. When a key removes or disables
 whatever has the focus, and nothing else takes it, the bed gets it, at the square that last had it.
-Holding U undoes flop after flop, and any other shortcut acts once however long it's held.
+Holding U undoes flop after flop, and any other shortcut acts once however long it's held. Wait, or W,
+lets everyone roll with nobody bumped.
 
     stet run --watch    # serves it at http://127.0.0.1:8080
     stet test           # the page tests need Chromium
@@ -20,7 +21,7 @@ Holding U undoes flop after flop, and any other shortcut acts once however long 
 
 Squares are named by the letters A to G on the headboard and the numbers 1 to 5 down the left rail.
 A hint keeps you on course if you can still make par. Otherwise it offers a flop whenever four or
-fewer can win, and failing that, says how many to undo.
+fewer can win, and failing that, says how many to undo. It always names a square, and never Wait.
 
 A reload reopens the night that you last played or chose, with its flops, even if someone has woken.
 If that was a night of the fortnight and had just been won, or what was kept can't be read or has a
@@ -33,6 +34,12 @@ Saved scores aren't checked. One that's edited by hand is believed, even if it b
 a number, all the stars go, and the old text is kept under "mattress-scores.unread".
 
 It's written in Stet, whose pages are experimental. It has only been tried in Chromium.
+
+## A question for the owner
+
+**Should a wait be allowed even when it's a shortcut?** It isn't, since two promises would break (see
+Waiting). On 84 dealt nights, such as Calm 209, a win at par could start with a wait. And after F3 on
+Restless 244 only a wait would keep to par, which a hint can't name. No night's par would change.
 
 ## The rules
 
@@ -53,6 +60,24 @@ bounced off it, since otherwise everyone slides into one heap around Dad. And **
 marked squares: the gold pillow and the one below it. Each says YOU while it's empty, over the blanket
 if that's there.
 
+## Waiting
+
+A wait is a flop on no square. Nobody is bumped or bounced, and everyone rolls by the usual rules and
+drags the blanket. It counts as one flop, in the panel, the stars and your best score, and it can win
+the night. Undo takes it back, and a reload keeps it.
+
+One click, tap or key press does it, and a double click is one wait. Pointing at Wait, or tabbing to
+it, shows its forecast. While the bed is still moving, it only hurries it along. It's disabled while the
+bed is being made, and once the last flop of a night that's over has played.
+
+A wait that can't be made changes nothing and isn't counted. The panel gives one of two reasons:
+
+- **"Nobody would roll."**
+- **It would be a shortcut.** That can only happen on a crowded bed, where every empty square is beside
+  someone, since a flop that's beside nobody does just what a wait does. There a wait is refused if it
+  would lead to a win in four flops or fewer, itself included, that flops on squares can't make as
+  quickly. So is one that would start a win at par on a dealt night. Any other is allowed.
+
 ## Dealt nights
 
 Under the fortnight, Nights deals three kinds: **Calm** has par 2, **Restless** par 3 and **Rowdy**
@@ -63,13 +88,13 @@ always. Every dealt night has:
   on a Rowdy night just one of them is one bump from waking.
 - Eight to ten pillows, at least four of them in row 1. One of those is yours, with none below it.
 - A true par: it can be won in that many flops, and in no fewer.
-- No win at par that starts with a flop that has nobody in the eight squares around it.
+- No win at par that starts with a wait, or with a flop that has nobody in the eight squares around it.
 
 Each kind's row offers the lowest number that you haven't won, or 1 once you've won them all. A number
 is written in plain digits, and spaces around it or zeros before it do no harm. Choosing one by
 keyboard gives the bed the focus. While a night is being dealt the page says "Making the bed…". A press
-that begins then is never a flop, and Undo, Restart and Hint do nothing. You can still choose another
-night.
+that begins then is never a flop, and Undo, Restart, Hint and Wait do nothing. You can still choose
+another night.
 
 After a win, "Next night" or a reload opens the next number of that kind, and after 9999 comes 1. Each
 dealt night has its own best score, which doesn't count toward the fortnight's 42 stars.
