@@ -40,8 +40,8 @@ fn propose(kind: Kind, edit dice: Rng) -> Layout? {
   start = scatter(kind, edit dice)
   var bed = start, route = List<Square>()
   for _ in 0..kind.par {
-    turn = try lively_flop(bed, edit dice)
-    route.push(turn.flop)
+    (square, turn) = try lively_flop(bed, edit dice)
+    route.push(square)
     bed = turn.after()
   }
 
@@ -84,14 +84,15 @@ fn scatter(kind: Kind, edit dice: Rng) -> Bed {
 }
 
 // A random flop that bounces someone and wakes nobody, if there is one.
-fn lively_flop(bed: Bed, edit dice: Rng) -> Turn? {
+fn lively_flop(bed: Bed, edit dice: Rng) -> (Square, Turn)? {
   var squares = grid.all_squares().filter(
     square => bed.is_free(square)
       and bed.sleepers.any(it => it.who.bounce > 0 and it.square.touches(square))
   )
   while not squares.is_empty() {
-    turn = try flop_onto(bed, squares.swap_remove(dice.below(squares.size)))
-    if turn.after().outcome() != :woken and not turn.bounced().is_empty() { return turn }
+    square = squares.swap_remove(dice.below(squares.size))
+    turn = try flop_onto(bed, square)
+    if turn.after().outcome() != :woken and not turn.bounced().is_empty() { return (square, turn) }
   }
 
   none

@@ -1,8 +1,14 @@
 import ./bed { Bed, Blanket }
 import ./grid { Square }
 import ./sketch
+import ./turn { Flop }
 
 pub fn at(name: Str) -> Square { grid.square_named(name) else panic("there's no such square") }
+
+// A flop on each square, and then a wait.
+pub fn all_flops() -> List<Flop> {
+  grid.all_squares().map(square => Flop.onto(square)) + [Flop.wait]
+}
 
 // A bed whose blanket is out of the way, over E4 to G5.
 pub fn bed_of(text: Str) -> Bed { sketch.bed_from(text, Blanket { column: 4, row: 3 }) }

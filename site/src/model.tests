@@ -5,7 +5,7 @@ import ./bed { Bed, Blanket, Sleeper }
 import ./family { Member }
 import ./grid
 import ./nights { nights }
-import ./turn { flop_onto }
+import ./turn { flop_onto, wait_on }
 
 const weights = [7, 6, 5, 4, 3, 2, 1]
 const bounces = [0, 0, 1, 1, 1, 2, 2]
@@ -76,10 +76,27 @@ fn Model.roll(edit self, i: Int) {
   }
 }
 
+// Returns the bed that the wait leaves.
+fn compare_wait(bed: Bed, edit model: Model) -> Bed {
+  if bed.outcome() != :unsettled { return bed }
+  was = copy model
+  for i in 0..7 { model.roll(i) }
+  rolled = Member.all.filter(who => model.places[Int(who)] != was.places[Int(who)])
+  turn = wait_on(bed) else {
+    expect rolled.is_empty()
+    return bed
+  }
+
+  expect model_of(turn.after()) == model and turn.rolled() == rolled and not rolled.is_empty()
+  expect turn.bumped() + turn.spared() + turn.bounced() == []
+  turn.after()
+}
+
 fn compare_with_model(start: Bed, flops: [u8]) {
   var bed = start
   var model = model_of(bed)
   for number in flops {
+    if number % 4 == 0 { bed = compare_wait(bed, edit model) }
     square = grid.all_squares()[Int(number) % 35]
     turn = flop_onto(bed, square) else continue
     bed = turn.after()
@@ -90,7 +107,7 @@ fn compare_with_model(start: Bed, flops: [u8]) {
   }
 }
 
-test "any flops on any night go as the plain version says" (night: u8, flops: List<u8>) {
+test "any flops and waits on any night go as the plain version says" (night: u8, flops: List<u8>) {
   compare_with_model(nights[Int(night) % nights.size].bed(), flops)
 }
 

@@ -16,7 +16,7 @@ pub action start(turn: Turn) {
   restart if running
 
   if wants_stillness() {
-    sound.play_beat(turn, if turn.after().outcome() == :settled { :climb_in } else { :bounce })
+    sound.play_beat(turn, replay.main_beat(turn))
     return
   }
 

@@ -2,20 +2,21 @@
 import math { pi, tau }
 import ./bed { Bed }
 import ./bounce
+import ./grid { Square }
 import ./scene { Scene, still }
 import ./surface { Ripple, Spot, middle_of, mix }
 import ./turn { Turn }
 
 // A roll holds the sleeper's place in the bed's list.
-pub table Beat     | seconds: F64 {
-  dive             | 0.38
-  bounce           | 0.7
-  roll(index: Int) | 0.36
-  climb_in         | 0.6
+pub table Beat       | seconds: F64 {
+  dive(at: Square)   | 0.38
+  bounce(at: Square) | 0.7
+  roll(index: Int)   | 0.36
+  climb_in           | 0.6
 }
 
 pub fn beats_of(turn: Turn) -> List<Beat> {
-  var beats: List<Beat> = [:dive, :bounce]
+  var beats: List<Beat> = if turn.flop is :onto(at) { [:dive(at), :bounce(at)] } else { [] }
   for index in 0..turn.before.sleepers.size {
     if turn.stages[index] != turn.stages[index + 1] { beats.push(:roll(index)) }
   }
@@ -24,11 +25,17 @@ pub fn beats_of(turn: Turn) -> List<Beat> {
   beats
 }
 
+// The one beat that's heard by someone who has turned motion off.
+pub fn main_beat(turn: Turn) -> Beat {
+  if turn.after().outcome() == :settled { return :climb_in }
+  if turn.flop is :onto(at) { :bounce(at) } else { beats_of(turn)[0] }
+}
+
 // The bed whose numbers are shown during a beat. A roll's changes count once it's over.
 pub fn bed_during(turn: Turn, beat: Beat) -> Bed {
   match beat {
-    :dive => turn.before
-    :bounce => turn.stages[0]
+    :dive(_) => turn.before
+    :bounce(_) => turn.stages[0]
     :roll(index) => turn.stages[index]
     :climb_in => turn.after()
   }
@@ -39,11 +46,8 @@ pub fn scene_during(turn: Turn, beat: Beat, share: F64) -> Scene {
   claim result.shows(bed_during(turn, beat))
 
   var shown = match beat {
-    :dive => Scene {
-      ..still(turn.before),
-      you: :flopping(middle_of(turn.flop), 1.0 - share * share),
-    }
-    :bounce => bouncing(turn, share)
+    :dive(at) => Scene { ..still(turn.before), you: :flopping(middle_of(at), 1.0 - share * share) }
+    :bounce(at) => bouncing(turn, at, share)
     :roll(index) => rolling(turn.stages[index], turn.stages[index + 1], index, share)
     :climb_in => Scene { ..still(turn.after()), you: :in_bed(1.0 - eased(share)) }
   }
@@ -52,11 +56,11 @@ pub fn scene_during(turn: Turn, beat: Beat, share: F64) -> Scene {
   shown
 }
 
-fn bouncing(turn: Turn, share: F64) -> Scene {
+fn bouncing(turn: Turn, at: Square, share: F64) -> Scene {
   flight = min(share / 0.8, 1.0)
   var shown = between(turn.before, turn.stages[0], flight)
-  shown.surface.ripple = Ripple { from: middle_of(turn.flop), age: share }
-  shown.you = :flopping(middle_of(turn.flop), eased(max(0.0, (share - 0.3) / 0.7)))
+  shown.surface.ripple = Ripple { from: middle_of(at), age: share }
+  shown.you = :flopping(middle_of(at), eased(max(0.0, (share - 0.3) / 0.7)))
   for i, was in turn.before.sleepers {
     now = turn.stages[0].sleepers[i]
     edit figure = shown.figures[i]
@@ -67,7 +71,7 @@ fn bouncing(turn: Turn, share: F64) -> Scene {
     if now.square != was.square {
       figure.lift = (pi * flight).sin() * 46.0 * F64(was.who.bounce)
       figure.spin = (if now.square.column < was.square.column { -tau } else { tau }) * eased(flight)
-    } else if bounce.is_jolted(was.square, turn.before, turn.flop) {
+    } else if bounce.is_jolted(was.square, turn.before, at) {
       figure.spin = 0.25 * (3.0 * tau * share).sin() * (1.0 - share)
     }
   }

@@ -23,8 +23,8 @@ pub fn play_beat(turn: Turn, beat: Beat) {
   if @audio is none and window.supports("AudioContext") { @audio = AudioContext() }
   context = @audio else return
   match beat {
-    :dive => slide(context, 620.0, 260.0, beat.seconds, loudness: 0.04)
-    :bounce => play_landing(context, turn)
+    :dive(_) => slide(context, 620.0, 260.0, beat.seconds, loudness: 0.04)
+    :bounce(_) => play_landing(context, turn)
     :roll(index) => chime(context, roll_notes[Int(turn.before.sleepers[index].who)], 0.0)
     :climb_in => {
       for (note, delay) in lullaby { chime(context, note + 12, delay) }

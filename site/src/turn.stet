@@ -5,13 +5,12 @@ import ./family { Member }
 import ./grid { Square }
 import ./roll { after_roll }
 
+// A wait is a flop on no square, so it has no bounce.
+pub type Flop = onto(square: Square) | wait
+
 // The first of `stages` is the bed after the bounce. One more follows for each sleeper's chance to
 // roll, so each of them feels the sag that the earlier rolls have left.
-pub type Turn {
-  pub readonly before: Bed,
-  pub readonly flop: Square,
-  pub readonly stages: List<Bed>,
-}
+pub type Turn { pub readonly before: Bed, pub readonly flop: Flop, pub readonly stages: List<Bed> }
   claim @stages.size == @before.sleepers.size + 1
   claim every stage in @stages { stage.sleepers.size == @before.sleepers.size }
   // Each sleeper has one chance to roll, which bumps nobody and moves nobody else.
@@ -39,10 +38,15 @@ pub fn Turn.bumped(self) -> List<Member> {
 }
 
 pub fn Turn.spared(self) -> List<Member> {
-  claim result == @before.sleepers.filter(it => is_spared(it, @before, @flop)).map(it => it.who)
+  claim match @flop {
+    :onto(square) =>
+      result == @before.sleepers.filter(it => is_spared(it, @before, square)).map(it => it.who)
+    :wait => result.is_empty()
+  }
 
+  :onto(square) = @flop else return []
   @before.sleepers
-    .filter(it => @before.blanket.covers(it.square) and is_jolted(it.square, @before, @flop))
+    .filter(it => @before.blanket.covers(it.square) and is_jolted(it.square, @before, square))
     .map(it => it.who)
 }
 
@@ -68,7 +72,7 @@ pub fn flop_onto(bed: Bed, flop: Square) -> Turn? {
   claim (result is none) == (not bed.is_free(flop) or bed.outcome() != :unsettled)
   claim if result is some(turn) {
     turn.before == bed
-      and turn.flop == flop
+      and turn.flop == :onto(flop)
       and turn.stages[0] == after_bounce(bed, flop)
       and every i in 0..bed.sleepers.size { turn.stages[i + 1] == after_roll(turn.stages[i], i) }
   }
@@ -90,10 +94,31 @@ pub fn flop_onto(bed: Bed, flop: Square) -> Turn? {
   }
 
   if not bed.is_free(flop) or bed.outcome() != :unsettled { return none }
-  var stages: List<Bed> = [after_bounce(bed, flop)]
-  for index in 0..bed.sleepers.size {
-    invariant stages.size == index + 1 and stages[0] == after_bounce(bed, flop)
-    invariant every stage in stages { stage.sleepers.size == bed.sleepers.size }
+  Turn { before: bed, flop: :onto(flop), stages: rolls_from(after_bounce(bed, flop)) }
+}
+
+// Returns none if nobody would roll, or if the night is over.
+pub fn wait_on(bed: Bed) -> Turn? {
+  if bed.outcome() != :unsettled { return none }
+  turn = Turn { before: bed, flop: :wait, stages: rolls_from(bed) }
+  if turn.after() == bed { none } else { turn }
+}
+
+pub fn turn_of(bed: Bed, flop: Flop) -> Turn? {
+  match flop {
+    :onto(square) => flop_onto(bed, square)
+    :wait => wait_on(bed)
+  }
+}
+
+// The bed as it starts, and then after each sleeper's chance to roll.
+fn rolls_from(take start: Bed) -> List<Bed> {
+  spec first = start
+  size = start.sleepers.size
+  var stages: List<Bed> = [start]
+  for index in 0..size {
+    invariant stages.size == index + 1 and stages[0] == first
+    invariant every stage in stages { stage.sleepers.size == size }
     invariant every i in 0..index { stages[i + 1] == after_roll(stages[i], i) }
     invariant every i in 0..index { moves_only(i, stages[i], stages[i + 1]) }
     invariant every i, landed in stages[0].sleepers {
@@ -106,7 +131,7 @@ pub fn flop_onto(bed: Bed, flop: Square) -> Turn? {
     stages.push(after_roll(stages[index], index))
   }
 
-  Turn { before: bed, flop, stages }
+  stages
 }
 
 // Whether a sleeper moves between one stage of a turn and the next.

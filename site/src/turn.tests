@@ -64,3 +64,15 @@ test "you can't flop onto a sleeper, or once the night is over" {
   expect flop_onto(bed_of("(D) . [.]"), at("B1")) is none
   expect flop_onto(played(bed_of("D! . [.]"), "B1"), at("G5")) is none
 }
+
+test "a wait lets everyone roll and drag the blanket, and bumps nobody" {
+  turn = wait_on(bed_of("D! . . C! . . [.]")) else panic("the wait was refused")
+  expect roll_call(turn.after()) == ["Dad A1 1", "Crumpet C1 1"]
+  expect turn.after().blanket == Blanket { column: 3, row: 3 }
+}
+
+test "you can't wait if nobody would roll, or once someone has woken" {
+  expect wait_on(bed_of("D . . . C . [.]")) is none
+  expect wait_on(played(bed_of("D . . C . . [.]"), "A2")) is not none
+  expect wait_on(played(bed_of("D! . . C . . [.]"), "A2")) is none
+}

@@ -170,7 +170,8 @@ test "no writing lies over other writing, as random flops heap the family up and
       var turns = grid.all_squares().filter_map(place => flop_onto(bed, place))
       dice.shuffle(edit turns)
       turn = turns.first_where(it => it.bumped().size >= 2) else break
-      tab.hover(square(turn.flop.name()))
+      :onto(target) = turn.flop else panic("these are all on squares")
+      tab.hover(square(target.name()))
       words = read_picture(tab)
       expect words.size == 35 + 7 + turn.bumped().size
       everything = read_everything(tab)
@@ -178,7 +179,7 @@ test "no writing lies over other writing, as random flops heap the family up and
       yours = [0, 1].map(row => Square { column: bed.your_column, row })
       expect marked_you(everything, bed) == yours.filter(it => bed.is_free(it)).map(it => it.name())
       warnings += words.count(word => word.text == "wakes!")
-      tab.press_in(square(turn.flop.name()), "enter")
+      tab.press_in(square(target.name()), "enter")
       tab.hover(css("h1"))
       bed = turn.after()
     }

@@ -26,13 +26,16 @@ pub fn draw_moves(pen: CanvasRenderingContext2D, scene: Scene, turn: Turn) {
       and last == turn.after().sleepers[i].square
   }
 
-  claim draw_hit.calls.size == turn.before.sleepers.size
+  // A wait lands nowhere, and throws nobody.
+  claim draw_target.calls.size == if turn.flop == :wait { 0 } else { 1 }
+  claim draw_hit.calls.size == if turn.flop == :wait { 0 } else { turn.before.sleepers.size }
   claim before draw_hit(_, _, flight) {
-    flight == flight_of(turn.before.sleepers[draw_hit.calls.size], turn.before, turn.flop)
+    turn.flop is :onto(square)
+      and flight == flight_of(turn.before.sleepers[draw_hit.calls.size], turn.before, square)
   }
 
   surface = scene.surface
-  draw_target(pen, surface.at(middle_of(turn.flop)))
+  if turn.flop is :onto(square) { draw_target(pen, surface.at(middle_of(square))) }
   draw_blanket_ghost(pen, surface, turn)
   for i, was in turn.before.sleepers {
     (landed, last) = (turn.stages[0].sleepers[i].square, turn.after().sleepers[i].square)
@@ -40,9 +43,8 @@ pub fn draw_moves(pen: CanvasRenderingContext2D, scene: Scene, turn: Turn) {
   }
 
   // The hits come last, so that no face or arrow hides one.
-  for was in turn.before.sleepers {
-    draw_hit(pen, surface, flight_of(was, turn.before, turn.flop))
-  }
+  :onto(square) = turn.flop else return
+  for was in turn.before.sleepers { draw_hit(pen, surface, flight_of(was, turn.before, square)) }
 }
 
 // If a sleeper stops the flight, an arrow goes on from where it ends, and bursts against them.
