@@ -38,8 +38,9 @@ It's written in Stet, whose pages are experimental. It has only been tried in Ch
 ## A question for the owner
 
 **Should a wait be allowed even when it's a shortcut?** It isn't, since two promises would break (see
-Waiting). On 84 dealt nights, such as Calm 209, a win at par could start with a wait. And after F3 on
-Restless 244 only a wait would keep to par, which a hint can't name. No night's par would change.
+Waiting). On 84 dealt nights, such as Calm 209, a win at par could start with a wait. And where a wait is
+quicker than every square, which is very rare, a hint couldn't name the way. No night's par would
+change.
 
 ## The rules
 

@@ -48,6 +48,13 @@ fn has_pillows(bed: Bed) -> Bool {
     and not pillows.any(it => it.column == bed.your_column and it.row == 1)
 }
 
+// An empty square that's beside nobody, if there is one.
+pub fn idle_square(bed: Bed) -> Square? {
+  grid.all_squares().first_where(
+    square => bed.is_free(square) and not bed.sleepers.any(it => it.square.touches(square))
+  )
+}
+
 // Whether a win in this many flops can start with one that's beside nobody. All such flops do the
 // same, so it's enough to try one.
 fn wins_by_waiting(bed: Bed, flops: Int) -> Bool {
@@ -57,9 +64,7 @@ fn wins_by_waiting(bed: Bed, flops: Int) -> Bool {
     }
   }
 
-  idle = grid.all_squares().first_where(
-    square => bed.is_free(square) and not bed.sleepers.any(it => it.square.touches(square))
-  ) else return false
+  idle = idle_square(bed) else return false
   turn = flop_onto(bed, idle) else return false
   prove every square: Square {
     if is_beside_nobody(square, bed) and flop_onto(bed, square) is some(other) {

@@ -1,11 +1,8 @@
 import ./bed { Bed }
 import ./game { Game }
 import ./grid { Square }
-import ./search { can_win, is_won_by, shortest_route }
+import ./search { can_win, is_won_by, search_depth, shortest_route }
 import ./turn { flop_onto }
-
-// Searching any deeper would keep the page waiting for seconds.
-const search_depth = 4
 
 // `flops_to_win` includes the flop that's suggested.
 pub type Hint = flop(square: Square, flops_to_win: Int) | go_back(flops: Int)

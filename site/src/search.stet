@@ -3,6 +3,9 @@ import ./bed { Bed }
 import ./grid { Square }
 import ./turn { flop_onto }
 
+// Searching any deeper would keep the page waiting for seconds.
+pub const search_depth = 4
+
 data Attempt { bed: Bed, route: List<Square> }
 
 // Whether this many flops, or fewer, can settle the bed.
