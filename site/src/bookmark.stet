@@ -7,9 +7,10 @@ import ./game { Game }
 import ./grid { Square }
 import ./nights { nights }
 import ./puzzle { Puzzle }
+import ./turn { Flop }
 
-// A night goes by its title, as it does in the scores.
-pub data Bookmark { night: Text, flops: List<Square> }
+// A night goes by its title, as it does in the scores. A flop with no square is a wait.
+pub data Bookmark { night: Text, flops: List<Square?> }
 
 pub Bookmark is Json
 
@@ -19,7 +20,7 @@ pub fn bookmark_of(game: Game) -> Bookmark {
     return start_of(deal.next())
   }
 
-  Bookmark { night: game.puzzle.title(), flops: game.flops }
+  Bookmark { night: game.puzzle.title(), flops: game.flops.map(flop => flop.square()) }
 }
 
 pub fn start_of(deal: Deal) -> Bookmark { Bookmark { night: deal.title(), flops: [] } }
@@ -39,8 +40,12 @@ pub fn Bookmark.reopen_on(self, puzzle: Puzzle) -> Game? {
   claim if result is some(game) { bookmark_of(game) == self and game.bed.outcome() != :settled }
 
   if puzzle.title() != @night { return none }
-  game = try Game.resume(puzzle, @flops)
+  game = try Game.resume(puzzle, @flops.map(flop_from))
   if game.bed.outcome() == :settled { none } else { game }
+}
+
+fn flop_from(kept: Square?) -> Flop {
+  if kept is some(square) { :onto(square) } else { :wait }
 }
 
 // No game that's still to be won is lost or changed by being kept.

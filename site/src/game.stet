@@ -1,21 +1,17 @@
 import ./bed { Bed }
-import ./grid { Square }
 import ./puzzle { Puzzle }
-import ./turn { Turn, flop_onto }
+import ./turn { Flop, Turn, flop_onto, turn_of }
+import ./waiting { allowed_turn }
 
 // A night that's being played.
-pub type Game {
-  pub readonly puzzle: Puzzle,
-  pub readonly bed: Bed,
-  pub readonly flops: List<Square>,
-}
+pub type Game { pub readonly puzzle: Puzzle, pub readonly bed: Bed, pub readonly flops: List<Flop> }
   // The bed is always just what these flops make of the night's own, and none of them was refused.
-  claim replayed(@puzzle.first_bed(), @flops) == @bed
+  claim replayed(@puzzle, @flops) == @bed
 
-spec fn replayed(start: Bed, flops: [Square]) -> Bed? {
-  last = flops.last() else return start
-  bed = try replayed(start, flops[..flops.size - 1])
-  turn = try flop_onto(bed, last)
+spec fn replayed(puzzle: Puzzle, flops: [Flop]) -> Bed? {
+  last = flops.last() else return puzzle.first_bed()
+  bed = try replayed(puzzle, flops[..flops.size - 1])
+  turn = try allowed_turn(puzzle, flops.size - 1, bed, last)
   turn.after()
 }
 
@@ -26,16 +22,16 @@ pub fn Game.new(puzzle: Puzzle) -> Game {
 }
 
 // The game that these flops make of a night, or none if the rules refuse one of them.
-pub fn Game.resume(puzzle: Puzzle, flops: [Square]) -> Game? {
-  claim (result is none) == (replayed(puzzle.first_bed(), flops) is none)
+pub fn Game.resume(puzzle: Puzzle, flops: [Flop]) -> Game? {
+  claim (result is none) == (replayed(puzzle, flops) is none)
   claim if result is some(game) { game.puzzle == puzzle and game.flops == flops }
 
   var game = Game(puzzle)
-  for done, square in flops {
+  for done, flop in flops {
     invariant game.puzzle == puzzle and game.flops == flops[..done]
 
-    if game.flop(square) is none {
-      proof stays_refused(puzzle.first_bed(), flops, done + 1)
+    if game.flop(flop) is none {
+      proof stays_refused(puzzle, flops, done + 1)
       return none
     }
   }
@@ -43,24 +39,28 @@ pub fn Game.resume(puzzle: Puzzle, flops: [Square]) -> Game? {
   game
 }
 
-proof fn stays_refused(start: Bed, flops: [Square], done: Int) {
-  require 0 <= done <= flops.size, replayed(start, flops[..done]) is none
-  claim replayed(start, flops) is none
+proof fn stays_refused(puzzle: Puzzle, flops: [Flop], done: Int) {
+  require 0 <= done <= flops.size, replayed(puzzle, flops[..done]) is none
+  claim replayed(puzzle, flops) is none
 
-  if done < flops.size { stays_refused(start, flops[..flops.size - 1], done) }
+  if done < flops.size { stays_refused(puzzle, flops[..flops.size - 1], done) }
 }
 
-pub fn Game.flop(edit self, square: Square) -> Turn? {
-  claim result == flop_onto(old @bed, square)
+// What a flop would do, or none if the rules refuse it.
+pub fn Game.turn_for(self, flop: Flop) -> Turn? { allowed_turn(@puzzle, @flops.size, @bed, flop) }
+
+pub fn Game.flop(edit self, flop: Flop) -> Turn? {
+  claim result == (old self).turn_for(flop)
+  claim if flop is :onto(square) { result == flop_onto(old @bed, square) }
   claim @puzzle == old @puzzle
   claim match result {
-    some(turn) => @bed == turn.after() and @flops == old @flops + [square]
+    some(turn) => @bed == turn.after() and @flops == old @flops + [flop]
     none => identical(self, old self)
   }
 
-  turn = try flop_onto(@bed, square)
+  turn = try @turn_for(flop)
   @bed = turn.after()
-  @flops.push(square)
+  @flops.push(flop)
   turn
 }
 
@@ -72,10 +72,10 @@ pub fn Game.take_back(edit self) -> Bool {
 
   if @flops.pop() is none { return false }
   var bed = @puzzle.first_bed()
-  for done, square in @flops {
-    invariant replayed(@puzzle.first_bed(), @flops[..done]) == bed
+  for done, flop in @flops {
+    invariant replayed(@puzzle, @flops[..done]) == bed
 
-    turn = flop_onto(bed, square) else panic("a flop that was allowed before has been refused")
+    turn = turn_of(bed, flop) else panic("a flop that was allowed before has been refused")
     bed = turn.after()
   }
 

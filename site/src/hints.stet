@@ -2,7 +2,7 @@ import ./bed { Bed }
 import ./game { Game }
 import ./grid { Square }
 import ./search { can_win, is_won_by, search_depth, shortest_route }
-import ./turn { flop_onto }
+import ./turn { Flop, flop_onto }
 
 // `flops_to_win` includes the flop that's suggested.
 pub type Hint = flop(square: Square, flops_to_win: Int) | go_back(flops: Int)
@@ -24,7 +24,8 @@ pub fn hint_for(game: Game) -> Hint {
 
   if shortest_route(game.bed, search_depth) is some(route) { return :flop(route[0], route.size) }
 
+  planned = solution.map(square => Flop.onto(square))
   var shared = 0
-  while shared < game.flops.size and solution.get(shared) == game.flops[shared] { shared += 1 }
+  while shared < game.flops.size and planned.get(shared) == game.flops[shared] { shared += 1 }
   :go_back(game.flops.size - shared)
 }

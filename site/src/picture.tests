@@ -243,7 +243,7 @@ fn play_flops(tab: BrowserTab, night: Int, flops: Str) -> Game {
   var game = Game(:fortnight(night - 1))
   for name in flops.words() {
     tab.click(square(name))
-    _ = game.flop(helpers.at(name))
+    _ = game.flop(:onto(helpers.at(name)))
   }
 
   game

@@ -78,7 +78,7 @@ pub fn flop(square: Square) {
     return
   }
 
-  turn = session.flop(square) else return
+  turn = session.flop(:onto(square)) else return
   @hinted = none
   @aim = none
   @news = words.describe_turn(turn)

@@ -3,7 +3,7 @@ import ./game { Game }
 
 fn win_at_par(edit scores: Scores, kind: Kind, number: Number) {
   var game = Game(:dealt(Dealt(Deal { kind, number })))
-  for square in game.puzzle.route() { _ = game.flop(square) }
+  for square in game.puzzle.route() { _ = game.flop(:onto(square)) }
   scores.record(game.win() else panic("the route didn't win"))
 }
 

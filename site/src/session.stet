@@ -5,11 +5,10 @@ import ./bookmark { Bookmark, bookmark_of, start_of }
 import ./deal { Deal }
 import ./dealer { Dealt }
 import ./game { Game }
-import ./grid { Square }
 import ./nightstand
 import ./puzzle { Puzzle }
 import ./scorebook
-import ./turn { Turn, flop_onto }
+import ./turn { Flop, Turn }
 
 pub var game = opening_game()
 
@@ -20,19 +19,19 @@ fn opening_game() -> Game {
   nightstand.kept()?.reopen() else Game(:fortnight(scorebook.scores.first_unwon() else 0))
 }
 
-pub fn flop(square: Square) -> Turn? {
+pub fn flop(chosen: Flop) -> Turn? {
   spec was = old @game
-  claim result == if (old @making) is none { flop_onto(was.bed, square) } else { none }
+  claim result == if (old @making) is none { was.turn_for(chosen) } else { none }
   claim match result {
     some(turn) => @game.puzzle == was.puzzle
       and @game.bed == turn.after()
-      and @game.flops == was.flops + [square]
+      and @game.flops == was.flops + [chosen]
     none => @game == was
   }
 
   if @making is not none { return none }
   var next = copy @game
-  turn = try next.flop(square)
+  turn = try next.flop(chosen)
   change_to(next)
   turn
 }

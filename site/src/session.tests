@@ -16,7 +16,7 @@ import ./words
 with test_tabs
 
 fn expect_bed(tab: BrowserTab, bed: Bed) {
-  corner = Square { column: bed.blanket.column, row: bed.blanket.row }
+  corner = grid.Square { column: bed.blanket.column, row: bed.blanket.row }
   for place in bed.sleepers.map(it => it.square) + [corner] {
     expect tab.name_of(square(place.name())) == words.describe_square(bed, place)
   }

@@ -8,6 +8,10 @@ import ./roll { after_roll }
 // A wait is a flop on no square, so it has no bounce.
 pub type Flop = onto(square: Square) | wait
 
+pub fn Flop.square(self) -> Square? {
+  if self is :onto(square) { square } else { none }
+}
+
 // The first of `stages` is the bed after the bounce. One more follows for each sleeper's chance to
 // roll, so each of them feels the sag that the earlier rolls have left.
 pub type Turn { pub readonly before: Bed, pub readonly flop: Flop, pub readonly stages: List<Bed> }
