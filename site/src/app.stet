@@ -25,8 +25,10 @@ claim never uses game.Game.flop except [session.opening_game, session.make, sess
 claim never uses game.Game.new except [session.opening_game, session.make, session.start_night]
 claim never uses game.Game.take_back except [session.take_back]
 
-// Hints and the animation can't make a flop. Which events call finish_press is only tested.
-claim never uses session.flop except [squares.finish_press]
+// Hints and the animation can't make a flop. Which events call these functions is only tested.
+claim never uses session.flop except [play.flop, play.wait]
+claim never uses play.flop except [squares.finish_press]
+claim never uses play.wait except [obey, panel.finish_wait]
 
 // Nor can they undo one or start a night, which takes obey, opening the page, or a handler in one
 // of these views.
@@ -56,6 +58,7 @@ fn obey(order: Order) {
     :undo => play.take_back()
     :restart => play.restart()
     :hint => play.give_hint()
+    :wait => play.wait()
     :nights => @sheet = :nights
     :sound => sound.toggle()
     :help => @sheet = :help

@@ -25,10 +25,10 @@ test "when Enter on Undo turns it gray, the bed gets the focus" {
   expect tab.is_disabled("Undo") and tab.is_focused(square("A5"))
 }
 
-// Undo, Restart, Hint, the banner's button and the one that opens the calendar.
+// Undo, Restart, Hint, Wait, the banner's button and the one that opens the calendar.
 const controls = [
   ".buttons > :nth-child(1)", ".buttons > :nth-child(2)", ".buttons > :nth-child(3)",
-  ".ending button", "button[aria-label=Nights]",
+  ".buttons > :nth-child(4)", ".ending button", "button[aria-label=Nights]",
 ]
 
 // "n tab enter" picks the next night from the calendar.

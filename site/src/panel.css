@@ -65,10 +65,15 @@ h2 {
 
 .buttons {
   display: flex;
-  gap: 0.5rem;
+  flex-wrap: wrap;
+  gap: 0.35rem;
 }
 
-.buttons button { flex: 1; }
+.buttons button {
+  flex: 1 0 auto;
+  gap: 0.3rem;
+  padding-inline: 0.45rem;
+}
 
 /* There's room for three lines, so that nothing below jumps when the news changes. */
 .news {
@@ -88,4 +93,14 @@ h2 {
   .briefing p:last-child { font-size: 0.9rem; }
   .buttons, .news { order: -1; }
   .news { min-height: 2.8em; }
+}
+
+/* The narrowest phones only have room for four buttons if each icon is over its word. */
+@media (max-width: 24rem) {
+  .buttons button {
+    flex-direction: column;
+    gap: 0.1rem;
+    height: auto;
+    padding-block: 0.35rem;
+  }
 }

@@ -4,6 +4,7 @@ import ./calendar { Stars }
 import ./links { CopyLink }
 import ./nights { nights }
 import ./play
+import ./playback
 import ./words
 
 pub view Briefing() {
@@ -45,9 +46,31 @@ pub view Controls() {
         <Icon name={icons.lightbulb}/>
         "Hint"
       </button>
+      <WaitButton/>
     </div>
     <p class="news" role="status">{play.news}</p>
   </section>
+}
+
+// A press that began while the bed was being made is too early, however late it ends.
+var is_too_early = false
+
+fn finish_wait(event: PointerEvent) {
+  // A key's click counts none, and a disabled button hears no keys.
+  if @is_too_early and event.click_count > 0 { return }
+
+  // A double click is one wait.
+  if event.click_count < 2 { play.wait() } else { playback.skip() }
+}
+
+view WaitButton() {
+  <button
+    disabled={not play.can_wait}
+    on.pointerdown={@is_too_early = play.is_making}
+    on.click={finish_wait(event)}
+  >
+    <Icon name={icons.hourglass}/>"Wait"
+  </button>
 }
 
 view Goals() {

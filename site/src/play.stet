@@ -9,7 +9,7 @@ import ./puzzle { Puzzle }
 import ./replay
 import ./scorebook
 import ./session
-import ./turn { flop_onto }
+import ./turn { Turn, flop_onto, wait_on }
 import ./words
 
 const invitation = "Pick an empty square to flop on. Get every head onto a pillow, "
@@ -45,6 +45,9 @@ pub var hinted: Square? = none
 pub live can_hint = not @is_making and @game.bed.outcome() != :settled
 pub live can_undo = not @is_making and not @game.flops.is_empty()
 
+// Wait can hurry the night's last flop along too, so it doesn't give away how that ends.
+pub live can_wait = @is_under_way or playback.playing is not none
+
 // The panel follows the picture, so that it doesn't give away how a flop ends.
 pub live shown_bed = match playback.playing {
   some(playing) => replay.bed_during(playing.turn, playing.beat)
@@ -78,7 +81,27 @@ pub fn flop(square: Square) {
     return
   }
 
-  turn = session.flop(:onto(square)) else return
+  if session.flop(:onto(square)) is some(turn) { show(turn) }
+}
+
+pub fn wait() {
+  if playback.playing is not none {
+    playback.skip()
+    return
+  }
+
+  if not @is_under_way { return }
+  match session.flop(:wait) {
+    some(turn) => show(turn)
+    none => @news = if wait_on(@game.bed) is none {
+      words.nobody_would_roll
+    } else {
+      words.shortcut
+    }
+  }
+}
+
+fn show(turn: Turn) {
   @hinted = none
   @aim = none
   @news = words.describe_turn(turn)
@@ -96,6 +119,7 @@ pub fn take_back() {
 
 pub fn give_hint() {
   // A hint is asked for by a key or a button too, so app.stet's claims would allow these.
+  claim never uses session.flop
   claim never uses session.take_back
   claim never uses session.start_night
   claim never uses session.start_dealt

@@ -28,6 +28,12 @@ pub fn flop(tab: BrowserTab, names: Str) {
   }
 }
 
+// Clicks Wait, and lets the bed settle.
+pub fn click_wait(tab: BrowserTab) {
+  tab.click("Wait")
+  wait(6s)
+}
+
 pub fn choose_night(tab: BrowserTab, number: Int) {
   tab.click("Nights")
   tab.click(css("#night-{number}"))

@@ -40,6 +40,9 @@ pub fn describe_turn(turn: Turn) -> Text {
   if sentences.is_empty() { "Nobody stirred." } else { sentences.join(" ") }
 }
 
+pub const nobody_would_roll = "Nobody would roll."
+pub const shortcut = "Every empty square is beside someone, and a wait here would be a shortcut."
+
 pub fn tap_again(square: Square) -> Text { "Tap {square.name()} again to flop there." }
 
 pub fn describe_hint(hint: Hint) -> Text {
