@@ -66,6 +66,10 @@ fn finish_wait(event: PointerEvent) {
 view WaitButton() {
   <button
     disabled={not play.can_wait}
+    on.focus={play.aim_at(:wait)}
+    on.blur={if play.aim == :wait { play.aim_at(none) }}
+    on.pointermove={if not event.touch { play.aim_at(:wait) }}
+    on.pointerleave={if not event.touch { play.aim_at(none) }}
     on.pointerdown={@is_too_early = play.is_making}
     on.click={finish_wait(event)}
   >

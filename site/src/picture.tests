@@ -1,10 +1,17 @@
 // These read the canvas back. Each point is in the picture's own 800 by 730 units.
 import test_tabs { BrowserTab, css, wait }
+import ./bed { Bed }
+import ./deal { Deal }
+import ./dealer { Dealt }
 import ./game { Game }
+import ./grid { Direction }
 import ./helpers
 import ./nights { nights }
 import ./surface { middle_of, mix, surface_of }
-import ./tab { choose_night, flop, open_game, open_game_in, painted, square }
+import ./tab {
+  choose_night, click_wait, flop, news, open_game, open_game_in, painted, play_dealt, score, square,
+}
+import ./turn { wait_on }
 
 with test_tabs
 
@@ -281,4 +288,78 @@ test "the blanket doesn't dim the word YOU, on your pillow or below it" {
   at = surface_of(bed).at(middle_of(helpers.at(name)))
   top = at.y.to_int_clamped(0, 730) - 28
   expect has_color(tab, at.x, top, top + 26, your_ink) and has_color(tab, at.x, top, top + 26, gold)
+}
+
+// Whether a green arrow is painted between the middles of two squares.
+fn shows_roll(tab: BrowserTab, bed: Bed, from: Str, to: Str) -> Bool {
+  sheet = surface_of(bed)
+  (tail, tip) = (sheet.at(middle_of(helpers.at(from))), sheet.at(middle_of(helpers.at(to))))
+  color = painted(tab, mix(tail.x, tip.x, 0.45), mix(tail.y, tip.y, 0.45))
+  (color.r, color.g, color.b) == roll_arrow
+}
+
+test "on Restless 11, pointing at Wait forecasts the cat's roll alone, and a hint goes on from it" {
+  set_time_limit(120s)
+  tab = open_game()
+  play_dealt(tab, "Restless", 11)
+  flop(tab, "E5")
+  var game = Game(:dealt(Dealt(Deal { kind: :restless, number: 11 })))
+  _ = game.flop(:onto(helpers.at("E5")))
+  expect not shows_roll(tab, game.bed, "A4", "B4")
+  tab.hover("Wait")
+  wait(1s)
+  var arrows = List<Text>()
+  for sleeper in game.bed.sleepers {
+    for next in Direction.all.filter_map(way => sleeper.square.toward(way)) {
+      (from, to) = (sleeper.square.name(), next.name())
+      if shows_roll(tab, game.bed, from, to) { arrows.push("{sleeper.who.label} {from} {to}") }
+    }
+  }
+
+  expect arrows == ["Crumpet A4 B4"] and score(tab) == "1 flop Par 3"
+  click_wait(tab)
+  tab.click("Hint")
+  expect news(tab) == "Flop on the star, at B3. That will do it."
+  flop(tab, "B3")
+  expect tab.name_of(css(".ending .stars")) == "3 of 3 stars"
+}
+
+test "Wait's forecast comes with the pointer or the focus, and goes with them" {
+  tab = open_game()
+  is_focus = each(false, true)
+  for (target, is_shown) in [("Wait", true), ("Hint", false)] {
+    if is_focus { tab.focus(target) } else { tab.hover(target) }
+    wait(1s)
+    expect shows_roll(tab, nights[0].bed(), "A2", "B2") == is_shown
+  }
+}
+
+test "Wait's forecast doesn't linger if the button was disabled while it was pointed at" {
+  tab = open_game()
+  choose_night(tab, 8)
+  tab.hover("Wait")
+  wait(1s)
+  expect shows_roll(tab, nights[7].bed(), "B2", "B1")
+  tab.click(square("B1"))
+  if each(false, true) { tab.focus("Wait") } else { tab.hover("Wait") }
+  wait(6s)
+  tab.click("Take it back")
+  wait(1s)
+  expect not shows_roll(tab, nights[7].bed(), "B2", "B1")
+}
+
+test "a wait that would be refused has no forecast" {
+  tab = open_game()
+  play_dealt(tab, "Calm", 209)
+  turn = wait_on(Dealt(Deal { kind: :calm, number: 209 }).layout.bed) else panic("nobody rolled")
+  tab.hover("Wait")
+  wait(1s)
+  for i, was in turn.before.sleepers {
+    expect not shows_roll(
+      tab,
+      turn.before,
+      was.square.name(),
+      turn.after().sleepers[i].square.name(),
+    )
+  }
 }

@@ -9,7 +9,7 @@ import ./puzzle { Puzzle }
 import ./replay
 import ./scorebook
 import ./session
-import ./turn { Turn, flop_onto, wait_on }
+import ./turn { Flop, Turn, wait_on }
 import ./words
 
 const invitation = "Pick an empty square to flop on. Get every head onto a pillow, "
@@ -23,20 +23,23 @@ pub var news = invitation
 
 pub fn tell(text: Str) { @news = text }
 
-// The square that's being pointed at.
-pub var aim: Square? = none
+// The square that's being pointed at, or Wait.
+pub var aim: Flop? = none
 
-// What a flop there would do.
-pub live forecast = if playback.playing is none and @aim is some(square) {
-  flop_onto(@game.bed, square)
+// What that flop would do.
+pub live forecast = if playback.playing is none and @aim is some(aimed) {
+  @game.turn_for(aimed)
 } else {
   none
 }
 
-pub fn aim_at(square: Square?) {
+pub fn aim_at(target: Flop?) {
   // A second tap only flops while the aim is still on its square.
-  if @aim is some(was) and square != was and @news == words.tap_again(was) { @news = invitation }
-  @aim = square
+  if @aim is some(:onto(was)) and target != @aim and @news == words.tap_again(was) {
+    @news = invitation
+  }
+
+  @aim = target
 }
 
 // The square that the latest hint suggested, until the bed changes.
@@ -64,7 +67,7 @@ var stars_before_flop = 0
 pub fn try_out(square: Square) {
   playback.skip()
   if @game.bed.outcome() != :unsettled { return }
-  @aim = square
+  @aim = :onto(square)
   if @game.bed.is_free(square) { @news = words.tap_again(square) } else { flop(square) }
 }
 

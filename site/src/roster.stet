@@ -5,7 +5,11 @@ import ./paint/sleepers
 import ./play
 
 pub view Roster() {
-  pointed_at = play.aim.map(square => play.shown_bed.sleeper_at(square)?.who) else none
+  pointed_at = if play.aim is some(:onto(square)) {
+    play.shown_bed.sleeper_at(square)?.who
+  } else {
+    none
+  }
 
   <section aria-label="The family">
     <h3>"Heaviest rolls first"</h3>

@@ -3,6 +3,7 @@
 import ./grid { Direction, Square }
 import ./play
 import ./surface { Spot, Surface, middle_of, picture_height, picture_width, surface_of }
+import ./turn { Flop }
 import ./words
 
 // The one square that Tab stops at. The arrow keys move it.
@@ -10,7 +11,7 @@ var cursor = Square { column: 3, row: 2 }
 
 // A tap notes where the aim was as the finger came down, since the focus moves it before the click.
 // A press that began while the bed was being made is too early, however late it ends.
-type Press = mouse_or_key | tap(aim: Square?) | too_early
+type Press = mouse_or_key | tap(aim: Flop?) | too_early
 
 var press = Press.mouse_or_key
 
@@ -20,7 +21,7 @@ fn begin_press(how: Press) {
 
 fn finish_press(square: Square, event: PointerEvent) {
   match @press {
-    :tap(aim) => if aim == square { play.flop(square) } else { play.try_out(square) }
+    :tap(aim) => if aim == :onto(square) { play.flop(square) } else { play.try_out(square) }
 
     // A double click is one flop.
     :mouse_or_key => if event.click_count < 2 { play.flop(square) }
@@ -80,10 +81,10 @@ view SquareButton(square: Square, sheet: Surface) {
     style.height="{100.0 * (bottom - top) / picture_height}%"
     on.focus={
       @cursor = square
-      play.aim_at(square)
+      play.aim_at(:onto(square))
     }
-    on.blur={if play.aim == square { play.aim_at(none) }}
-    on.pointermove={if not event.touch { play.aim_at(square) }}
+    on.blur={if play.aim == :onto(square) { play.aim_at(none) }}
+    on.pointermove={if not event.touch { play.aim_at(:onto(square)) }}
     on.pointerleave={if not event.touch { play.aim_at(none) }}
     on.click={finish_press(square, event)}
   ></button>

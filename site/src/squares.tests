@@ -53,7 +53,7 @@ test "whatever comes between two taps, the second flops just when the page says 
   set_time_limit(120s)
   tab = open_game()
   tab.set_reduced_motion(true)
-  for step in 0..9 {
+  for step in 0..10 {
     tab.tap(square("A5"))
     match step {
       0 => wait(5s)
@@ -64,6 +64,7 @@ test "whatever comes between two taps, the second flops just when the page says 
       5 => choose_night(tab, 1)
       6 => tab.press("m")
       7 => tab.press("up")
+      8 => tab.hover("Wait")
       else => tab.hover(square("G5"))
     }
 

@@ -235,3 +235,12 @@ test "a dealt night is painted and forecast as any other, with no writing over o
     bed = turn.after()
   }
 }
+
+test "Wait's forecast tags nobody" {
+  tab = open_game()
+  play_dealt(tab, "Restless", 11)
+  tab.set_reduced_motion(true)
+  tab.click(square("E5"))
+  tab.hover("Wait")
+  expect read_picture(tab).size == 35 + 7
+}
