@@ -184,6 +184,13 @@ test "the help explains each mark of the forecast" {
   ]
 }
 
+test "the help explains Wait, and lists its key" {
+  tab = open_game()
+  tab.click("How to play")
+  expect tab.has_text(css(".help"), "Wait lets everyone roll with nobody bumped or bounced")
+  expect tab.has_text(css(".help dl"), "Wait")
+}
+
 test "the help explains dealt nights, with each kind's par" {
   tab = open_game()
   tab.click("How to play")

@@ -35,6 +35,11 @@ pub view Help(on.close) {
         "blanket feels one, but every roll drags the blanket a square the same way."
       </Rule>
     </div>
+    <Rule title="Waiting">
+      "Wait lets everyone roll with nobody bumped or bounced, and counts as one flop. Point at it "
+      "to see what it would do. You can't wait if nobody would roll, or on the rare bed where every "
+      "empty square is beside someone and a wait would be a shortcut."
+    </Rule>
     <section class="forecast">
       <h3>"The forecast"</h3>
       <ul>
