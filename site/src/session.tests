@@ -10,7 +10,7 @@ import ./tab {
   ask_for, choose_night, follow_hints, heading, kind_rows, open_game, open_game_in, play_dealt,
   reload, score, square,
 }
-import ./turn { flop_onto }
+import ./turn { flop_onto, wait_on }
 import ./words
 
 with test_tabs
@@ -24,7 +24,8 @@ fn expect_bed(tab: BrowserTab, bed: Bed) {
 
 test "only a flop, an undo or starting a night changes the bed, as in a plain stack of beds" {
   set_time_limit(120s)
-  (seed, reloads) = each((1, false), (2, false), (3, true))
+  (seed, reloads, waits) =
+    each((1, false, false), (2, false, false), (3, true, false), (4, true, true))
   var dice = random.new(seed), night = 0, won = Set<Int>()
   var beds: List<Bed> = [nights[night].bed()]
   tab = open_game()
@@ -51,6 +52,10 @@ test "only a flop, an undo or starting a night changes the bed, as in a plain st
         night = 1 + dice.below(nights.size - 1)
         choose_night(tab, night + 1)
         beds = [nights[night].bed()]
+      }
+      1 | 5 | 6 if waits => {
+        tab.press("w")
+        if wait_on(beds[beds.size - 1]) is some(turn) { beds.push(turn.after()) }
       }
       else => {
         tab.press_in(square(place.name()), "enter")
