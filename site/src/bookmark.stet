@@ -60,4 +60,6 @@ pub proof fn dealt_reopens_as_it_was(game: Game, again: Dealt) {
   require game.puzzle.deal() == again.deal, game.bed.outcome() != :settled
   claim bookmark_of(game).deal() == again.deal
   claim bookmark_of(game).reopen_on(:dealt(again)) == game
+
+  prove bookmark_of(game).flops.map(flop_from) == game.flops
 }

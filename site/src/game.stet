@@ -40,8 +40,8 @@ pub fn Game.resume(puzzle: Puzzle, flops: [Flop]) -> Game? {
 }
 
 proof fn stays_refused(puzzle: Puzzle, flops: [Flop], done: Int) {
-  require 0 <= done <= flops.size, replayed(puzzle, flops[..done]) is none
-  claim replayed(puzzle, flops) is none
+  require 0 <= done <= flops.size
+  claim if replayed(puzzle, flops[..done]) is none { replayed(puzzle, flops) is none }
 
   if done < flops.size { stays_refused(puzzle, flops[..flops.size - 1], done) }
 }
@@ -75,6 +75,8 @@ pub fn Game.take_back(edit self) -> Bool {
   for done, flop in @flops {
     invariant replayed(@puzzle, @flops[..done]) == bed
 
+    // It was allowed when it was made, so a wait needs no second search for a shortcut.
+    proof stays_refused(@puzzle, @flops, done + 1)
     turn = turn_of(bed, flop) else panic("a flop that was allowed before has been refused")
     bed = turn.after()
   }

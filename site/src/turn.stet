@@ -103,6 +103,25 @@ pub fn flop_onto(bed: Bed, flop: Square) -> Turn? {
 
 // Returns none if nobody would roll, or if the night is over.
 pub fn wait_on(bed: Bed) -> Turn? {
+  spec nobody_rolls = every i in 0..bed.sleepers.size { after_roll(bed, i) == bed }
+  claim (result is none) == (nobody_rolls or bed.outcome() != :unsettled)
+  claim if result is some(turn) {
+    turn.before == bed
+      and turn.flop == :wait
+      and turn.stages[0] == bed
+      and every i in 0..bed.sleepers.size { turn.stages[i + 1] == after_roll(turn.stages[i], i) }
+  }
+
+  // Nobody is bumped or woken, or ends up more than one roll away.
+  claim if result is some(turn) {
+    turn.after().outcome() != :woken and every i, was in bed.sleepers {
+      now = turn.after().sleepers[i]
+      now.who == was.who
+        and now.bumps_left == was.bumps_left
+        and now.square.steps_to(was.square) <= 1
+    }
+  }
+
   if bed.outcome() != :unsettled { return none }
   turn = Turn { before: bed, flop: :wait, stages: rolls_from(bed) }
   if turn.after() == bed { none } else { turn }
@@ -124,6 +143,7 @@ fn rolls_from(take start: Bed) -> List<Bed> {
     invariant stages.size == index + 1 and stages[0] == first
     invariant every stage in stages { stage.sleepers.size == size }
     invariant every i in 0..index { stages[i + 1] == after_roll(stages[i], i) }
+    invariant (stages[index] == first) == every i in 0..index { after_roll(first, i) == first }
     invariant every i in 0..index { moves_only(i, stages[i], stages[i + 1]) }
     invariant every i, landed in stages[0].sleepers {
       now = stages[index].sleepers[i]
@@ -147,9 +167,9 @@ spec fn rolls_at(turn: Turn, index: Int, stage: Int) -> Bool {
 
 // Take any two rolls of one flop. They're made by different sleepers, one after the other, and the
 // heavier goes first.
-pub proof fn heavier_rolls_first(bed: Bed, flop: Square, one: Int, other: Int) {
+pub proof fn heavier_rolls_first(bed: Bed, flop: Flop, one: Int, other: Int) {
   require 0 <= one < bed.sleepers.size, 0 <= other < bed.sleepers.size
-  claim if flop_onto(bed, flop) is some(turn) {
+  claim if turn_of(bed, flop) is some(turn) {
     every first in 0..bed.sleepers.size {
       every second in 0..bed.sleepers.size {
         if rolls_at(turn, one, first) and rolls_at(turn, other, second) {
