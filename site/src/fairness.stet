@@ -17,7 +17,7 @@ pub spec fn has_true_par(bed: Bed, par: Int) -> Bool {
   }
 }
 
-spec fn is_beside_nobody(square: Square, bed: Bed) -> Bool {
+pub spec fn is_beside_nobody(square: Square, bed: Bed) -> Bool {
   every it in bed.sleepers { not it.square.touches(square) }
 }
 
@@ -50,6 +50,10 @@ fn has_pillows(bed: Bed) -> Bool {
 
 // An empty square that's beside nobody, if there is one.
 pub fn idle_square(bed: Bed) -> Square? {
+  claim if result is some(idle) { bed.is_free(idle) and is_beside_nobody(idle, bed) }
+  claim result is not none
+    or every square: Square { not (bed.is_free(square) and is_beside_nobody(square, bed)) }
+
   grid.all_squares().first_where(
     square => bed.is_free(square) and not bed.sleepers.any(it => it.square.touches(square))
   )
@@ -82,12 +86,12 @@ fn wins_by_waiting(bed: Bed, flops: Int) -> Bool {
   shortest_route(turn.after(), flops - 1) is not none
 }
 
-proof fn stirs_nobody(bed: Bed, square: Square) {
+pub proof fn stirs_nobody(bed: Bed, square: Square) {
   require is_beside_nobody(square, bed)
   claim after_bounce(bed, square) == bed
 }
 
-proof fn rolls_alike(one: Turn, other: Turn, rolls: Int) {
+pub proof fn rolls_alike(one: Turn, other: Turn, rolls: Int) {
   require 0 <= rolls <= one.before.sleepers.size, one.before == other.before
   require one.stages[0] == other.stages[0]
   require every i in 0..rolls { one.stages[i + 1] == after_roll(one.stages[i], i) }

@@ -1,5 +1,8 @@
 import ./bed { Bed }
+import ./dealer { Dealt }
+import ./fairness { is_beside_nobody }
 import ./puzzle { Puzzle }
+import ./search { is_within }
 import ./turn { Flop, Turn, flop_onto, turn_of }
 import ./waiting { allowed_turn }
 
@@ -11,7 +14,7 @@ pub type Game { pub readonly puzzle: Puzzle, pub readonly bed: Bed, pub readonly
 spec fn replayed(puzzle: Puzzle, flops: [Flop]) -> Bed? {
   last = flops.last() else return puzzle.first_bed()
   bed = try replayed(puzzle, flops[..flops.size - 1])
-  turn = try allowed_turn(puzzle, flops.size - 1, bed, last)
+  turn = try allowed_turn(puzzle, bed, last)
   turn.after()
 }
 
@@ -47,7 +50,7 @@ proof fn stays_refused(puzzle: Puzzle, flops: [Flop], done: Int) {
 }
 
 // What a flop would do, or none if the rules refuse it.
-pub fn Game.turn_for(self, flop: Flop) -> Turn? { allowed_turn(@puzzle, @flops.size, @bed, flop) }
+pub fn Game.turn_for(self, flop: Flop) -> Turn? { allowed_turn(@puzzle, @bed, flop) }
 
 pub fn Game.flop(edit self, flop: Flop) -> Turn? {
   claim result == (old self).turn_for(flop)
@@ -94,4 +97,41 @@ pub fn Game.win(self) -> Win? {
   claim if result is some(win) { win.game == self }
 
   if @bed.outcome() == :settled { Win { game: self } } else { none }
+}
+
+// Whatever waits a win had, flops on squares could have made its last four just as quickly.
+proof fn squares_are_as_quick(puzzle: Puzzle, flops: [Flop], done: Int, left: Int) {
+  require 0 <= done <= flops.size, 0 <= left, flops.size - done + left <= 4
+  require replayed(puzzle, flops) is some(bed) and is_within(bed, left)
+  claim replayed(puzzle, flops[..done]) is some(bed) and is_within(bed, flops.size - done + left)
+
+  if done < flops.size {
+    squares_are_as_quick(puzzle, flops[..flops.size - 1], done, left + 1)
+  }
+}
+
+// If a game goes on to a win in four flops or fewer, with or without waits, squares can do the
+// same.
+pub proof fn waits_hide_no_win(game: Game, win: Win, flops: Int) {
+  require 0 <= win.game.flops.size - game.flops.size <= flops <= 4
+  require win.game.puzzle == game.puzzle, win.game.flops[..game.flops.size] == game.flops
+  claim is_within(game.bed, flops)
+
+  spare = game.flops.size + flops - win.game.flops.size
+  squares_are_as_quick(game.puzzle, win.game.flops, game.flops.size, spare)
+}
+
+// No game beats a dealt night's par, or makes it by starting with a wait or a flop beside nobody.
+pub proof fn par_stands(win: Win, night: Dealt) {
+  require win.game.puzzle == :dealt(night)
+
+  spec flops = win.game.flops
+  claim flops.size >= night.deal.kind.par
+  claim if flops.size == night.deal.kind.par {
+    flops[0] is :onto(square) and not is_beside_nobody(square, night.layout.bed)
+  }
+
+  spare = night.deal.kind.par - flops.size
+  if spare > 0 { squares_are_as_quick(win.game.puzzle, flops, 0, spare - 1) }
+  if spare == 0 { squares_are_as_quick(win.game.puzzle, flops, 1, 0) }
 }

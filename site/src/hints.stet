@@ -1,5 +1,5 @@
 import ./bed { Bed }
-import ./game { Game }
+import ./game { Game, Win, waits_hide_no_win }
 import ./grid { Square }
 import ./search { can_win, is_won_by, search_depth, shortest_route }
 import ./turn { Flop, flop_onto }
@@ -28,4 +28,13 @@ pub fn hint_for(game: Game) -> Hint {
   var shared = 0
   while shared < game.flops.size and planned.get(shared) == game.flops[shared] { shared += 1 }
   :go_back(game.flops.size - shared)
+}
+
+// Nor is anyone sent back who could win in four with the help of a wait.
+pub proof fn misses_no_win(game: Game, win: Win) {
+  require game.bed.outcome() != :settled, 0 <= win.game.flops.size - game.flops.size <= 4
+  require win.game.puzzle == game.puzzle, win.game.flops[..game.flops.size] == game.flops
+  claim hint_for(game) is not :go_back(_)
+
+  waits_hide_no_win(game, win, 4)
 }

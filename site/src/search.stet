@@ -16,6 +16,11 @@ pub spec fn can_win(bed: Bed, flops: Int) -> Bool {
   }
 }
 
+// The same, of a bed that may be settled already.
+pub spec fn is_within(bed: Bed, flops: Int) -> Bool {
+  bed.outcome() == :settled or can_win(bed, flops)
+}
+
 pub fn is_won_by(bed: Bed, route: [Square]) -> Bool {
   claim if result and not route.is_empty() { can_win(bed, route.size) }
 
@@ -26,7 +31,7 @@ pub fn is_won_by(bed: Bed, route: [Square]) -> Bool {
 
 // A shortest list of flops that settles the bed, or none if that takes more than `most_flops`.
 pub fn shortest_route(start: Bed, most_flops: Int) -> List<Square>? {
-  claim result is not none or not can_win(start, most_flops)
+  claim (result is none) == not can_win(start, most_flops)
 
   squares = grid.all_squares()
   var attempts: List<Attempt> = [Attempt { bed: start, route: [] }]
@@ -36,16 +41,19 @@ pub fn shortest_route(start: Bed, most_flops: Int) -> List<Square>? {
 
     invariant left < 0 or every bed in seen { is_waiting(bed, attempts) or is_tried(bed, seen) }
     invariant not can_win(start, most_flops) or any it in attempts { can_win(it.bed, left + 1) }
+    invariant can_win(start, most_flops) or every it in attempts { not can_win(it.bed, left + 1) }
 
     var longer = List<Attempt>()
     for done, attempt in attempts {
       invariant every it in attempts[..done] { not can_win(it.bed, 1) }
+      invariant can_win(start, most_flops) or every it in longer { not can_win(it.bed, left) }
       invariant left == 0 or every it in attempts[..done] { is_tried(it.bed, seen) }
       invariant every bed in seen {
         is_waiting(bed, attempts) or is_waiting(bed, longer) or is_tried(bed, seen)
       }
 
       for at, square in squares {
+        invariant can_win(start, most_flops) or every it in longer { not can_win(it.bed, left) }
         invariant left == 0 or every it in attempts[..done] { is_tried(it.bed, seen) }
         invariant every bed in seen {
           is_waiting(bed, attempts) or is_waiting(bed, longer) or is_tried(bed, seen)
@@ -59,6 +67,7 @@ pub fn shortest_route(start: Bed, most_flops: Int) -> List<Square>? {
 
         turn = flop_onto(attempt.bed, square) else continue
         bed = turn.after()
+        proof wins_one_flop_earlier(attempt.bed, square, left)
         if bed.outcome() == :settled { return attempt.route + [square] }
         if flops < most_flops and seen.put(bed) {
           longer.push(Attempt { bed, route: attempt.route + [square] })
@@ -86,6 +95,13 @@ spec fn is_tried(bed: Bed, seen: Set<Bed>) -> Bool {
     if flop_onto(bed, square) is some(turn) {
       turn.after().outcome() != :settled and seen.has(turn.after())
     }
+  }
+}
+
+proof fn wins_one_flop_earlier(bed: Bed, square: Square, flops: Int) {
+  require flops >= 0
+  claim if flop_onto(bed, square) is some(turn) and is_within(turn.after(), flops) {
+    can_win(bed, flops + 1)
   }
 }
 

@@ -20,7 +20,7 @@ fn allows_wait(kind: Kind, number: Number, names: Str) -> Bool {
   puzzle = Puzzle.dealt(Dealt(Deal { kind, number }))
   bed = bed_after(puzzle, names)
   expect idle_square(bed) is none and wait_on(bed) is not none
-  allowed_turn(puzzle, names.words().list().size, bed, :wait) is not none
+  allowed_turn(puzzle, bed, :wait) is not none
 }
 
 test "a wait can't start a win at par on a dealt night" {
@@ -42,7 +42,7 @@ test "a wait can't be the only way to win, since a hint would then say that ther
     Blanket { column: 0, row: 2 },
   )
   expect wait_on(bed)?.after().outcome() == :settled and not wins_within(bed, 4)
-  expect allowed_turn(:fortnight(0), 3, bed, :wait) is none
+  expect allowed_turn(:fortnight(0), bed, :wait) is none
 }
 
 test "nor can it be quicker than every flop on a square" {
