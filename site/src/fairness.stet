@@ -91,7 +91,7 @@ pub proof fn stirs_nobody(bed: Bed, square: Square) {
   claim after_bounce(bed, square) == bed
 }
 
-pub proof fn rolls_alike(one: Turn, other: Turn, rolls: Int) {
+proof fn rolls_alike(one: Turn, other: Turn, rolls: Int) {
   require 0 <= rolls <= one.before.sleepers.size, one.before == other.before
   require one.stages[0] == other.stages[0]
   require every i in 0..rolls { one.stages[i + 1] == after_roll(one.stages[i], i) }

@@ -1,7 +1,7 @@
 // Which waits are allowed. Pars and hints were worked out with flops on squares, and a wait mustn't
 // make them untrue.
 import ./bed { Bed }
-import ./fairness { idle_square, is_beside_nobody, rolls_alike, stirs_nobody }
+import ./fairness { idle_square, is_beside_nobody, stirs_nobody }
 import ./grid { Square }
 import ./puzzle { Puzzle }
 import ./search { can_win, is_within, search_depth, shortest_route }
@@ -55,12 +55,10 @@ fn wins_within(bed: Bed, flops: Int) -> Bool {
 }
 
 // A wait ends just as a flop that's beside nobody would.
-pub proof fn is_like_idle_flop(bed: Bed, idle: Square) {
+proof fn is_like_idle_flop(bed: Bed, idle: Square) {
   require bed.is_free(idle), is_beside_nobody(idle, bed)
   claim if wait_on(bed) is some(wait) { flop_onto(bed, idle)?.after() == wait.after() }
 
-  if wait_on(bed) is some(wait) and flop_onto(bed, idle) is some(flop) {
-    stirs_nobody(bed, idle)
-    rolls_alike(wait, flop, bed.sleepers.size)
-  }
+  // So the rolls start from the same bed.
+  stirs_nobody(bed, idle)
 }
