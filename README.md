@@ -77,7 +77,7 @@ A wait that can't be made changes nothing and isn't counted. The panel gives one
 - **It would be a shortcut.** That can only happen on a crowded bed, where every empty square is beside
   someone, since a flop that's beside nobody does just what a wait does. There a wait is refused if it
   would lead to a win in four flops or fewer, itself included, that flops on squares can't make as
-  quickly. So is one that would start a win at par on a dealt night. Any other is allowed.
+  quickly. So is one on a dealt night's first bed that would start a win at par. Any other is allowed.
 
 ## Dealt nights
 
@@ -134,7 +134,7 @@ panics.
   have just woken, they don't.
 - The rolls go one at a time, heaviest first. Ties go up, then left, right and down.
 - Each roll moves the blanket the same way, unless it would leave the bed.
-- A flop is refused just when its square is taken or the night is over, and then changes nothing.
+- A flop on a square is refused just when that's taken or the night is over, and then changes nothing.
 - A night is won just when everyone is asleep on a pillow and your space is empty. That's just when
   the figures behind the panel's three goals are all met. Drawing the goals is only tested.
 
@@ -142,11 +142,19 @@ The helpers that these claims share with the code, such as the distance between 
 free, around a flop or under the blanket, have claims of their own. Each sleeper's weight and bounce
 are taken from the table in family.stet, whose numbers are only tested.
 
+**Waiting**
+
+- A wait never bumps, bounces or wakes anyone. It's just the rolls, by the rules above.
+- It's refused just when the night is over, nobody would roll, or it would be a shortcut as given above,
+  and then changes nothing. Which reason the panel gives is only tested.
+- Whenever four flops or fewer can win with the help of waits, as few on squares can win too.
+
 **Dealt nights**
 
-- A dealt night can be won in its kind's par, and in no fewer flops. No win at par starts with a flop
-  that's beside nobody. The dealer checks each bed before it's dealt, and it's proved that no other bed
-  gets through. That it always finds one is only tested, for every name.
+- A dealt night can be won in its kind's par, and in no fewer flops, waits included. No win at par
+  starts with a wait, or with a flop that's beside nobody. The dealer checks each bed before it's dealt,
+  and it's proved that no other bed gets through. That it always finds one is only tested, for every
+  name.
 - A dealt night's bed depends on nothing but its name. That it's the same in a browser as in the tests,
   and the same as it was before a change, is only tested.
 - No two nights share a title, which is what scores and the kept night are saved under. A dealt night's
@@ -155,9 +163,10 @@ are taken from the table in family.stet, whose numbers are only tested.
 **The page's game**
 
 - The bed is always just what the counted flops make of the night's first bed.
-- A flop adds the square that it's given. An undo takes off just the last flop, whenever there is one,
-  however many came before. Neither changes anything while a bed is being made. Starting one of the
-  fortnight, or restarting any night, leaves no flops. How a dealt night starts is only tested.
+- A flop adds the square or the wait that it's given. An undo takes off just the last flop, whenever
+  there is one, however many came before. Neither changes anything while a bed is being made. Starting
+  one of the fortnight, or restarting any night, leaves no flops. How a dealt night starts is only
+  tested.
 - What's kept of a game that isn't won reopens as just that game, once its night has been dealt again
   if it needs to be. Whatever was kept, a game that's reopened has that night and those flops, and
   isn't won. That each change is written to the browser, and read back as the page opens, is only
@@ -165,15 +174,16 @@ are taken from the table in family.stet, whose numbers are only tested.
 - Only session.stet can change the game, and it holds just a flop, an undo and opening a night. No
   handler can come by a new game in another way, though a function added to that file could put back an
   old copy.
-- A flop is only made through the function that finishes a press on a square. An undo or a new night
-  only comes through the function that obeys the shortcuts, or from the panel, the banner or the
-  calendar, or as the page opens. The code for hints and the animation does none of these. Which event
-  calls which function is only tested, and that includes that pointing changes nothing.
+- A flop is only made through the functions that finish a press on a square or on Wait, or the one that
+  obeys the shortcuts. An undo or a new night only comes through that last one, or from the panel, the
+  banner or the calendar, or as the page opens. The code for hints and the animation does none of these.
+  Which event calls which function is only tested, and that includes that pointing changes nothing, and
+  that Wait and W make a wait and no other flop.
 - A score is recorded only for a game that's won, under that night, and as the number of flops that won
   it. Recording keeps the better score, and leaves other nights' alone. That it's recorded in the saved
   scores, that those are read back, and how many stars it earns are only tested.
-- A hint never sends you back from a bed that four flops or fewer can win. That the flop it offers is
-  a good one is only tested.
+- A hint never sends you back from a bed that four flops or fewer can win, waits included. That the flop
+  it offers is a good one is only tested.
 
 **The picture**
 
@@ -184,7 +194,8 @@ are taken from the table in family.stet, whose numbers are only tested.
   they'd roll. It tags just those whose number would change, says "wakes!" just for those who'd wake,
   and outlines the blanket where the last roll would leave it, if that's somewhere new.
 - A forecast marks a hit just where one sleeper would fly into another, even if the flight is stopped
-  at once or the other is under the blanket. It runs from where the flight ends to whoever is hit.
+  at once or the other is under the blanket. It runs from where the flight ends to whoever is hit. A
+  wait's forecast has no hits, and no target.
 
 These stop at the text and the places that are handed to the functions that write, draw an arrow or a
 burst, or trace an outline. What those put on the canvas is only tested. So is which bed and which flop
@@ -201,7 +212,7 @@ of pages, which is experimental.
 ## What's only tested
 
 - Random games, on the nights and on beds that are dealt at random, are compared with a second, plain
-  version of all the rules.
+  version of all the rules, apart from the one on shortcuts.
 - Each of the fourteen can be won at par, and an exhaustive search finds no shorter way.
 - Numbers 1 to 100 and 9999 of each kind have all that's promised, by a second search. They vary, and
   match their fingerprints. slow/every_night.sh, which the gate doesn't run, finds that all 29,997
@@ -222,9 +233,11 @@ of pages, which is experimental.
   the blanket and its outline. The rest of the artwork, with a forecast's faces, was mostly checked by
   eye.
 - Where the focus goes, for the keys on each kind of control, with a night under way, lost and won.
-- The page: pointer, touch and keys, the goals, stars and saving. Runs of flops, undos, hints,
-  restarts and reloads are compared with a plain stack of beds. The sounds run in the tests, but
+- The page: pointer, touch and keys, the goals, stars and saving. Runs of flops, waits, undos,
+  hints, restarts and reloads are compared with a plain stack of beds. The sounds run in the tests, but
   nobody has heard them.
+- Wait's button, key and forecast, and that the four buttons fit a phone. A night that was kept before
+  there were waits still opens.
 
 ## The code
 
@@ -232,7 +245,7 @@ It's all in site/src.
 
 | Part | Files |
 |-|-|
-| Rules | grid, family, bed, bounce, roll, turn, game, scores, bookmark |
+| Rules | grid, family, bed, bounce, roll, turn, waiting, game, scores, bookmark |
 | Puzzles | puzzle, nights, night, sketch, search, hints |
 | Dealing | deal, dealer, fairness |
 | From a bed to a picture | surface, scene, replay, paint/ |
