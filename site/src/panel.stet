@@ -57,10 +57,10 @@ var is_too_early = false
 
 fn finish_wait(event: PointerEvent) {
   // A key's click counts none, and a disabled button hears no keys.
-  if @is_too_early and event.click_count > 0 { return }
+  if replace(edit @is_too_early, false) and event.click_count > 0 { return }
 
-  // A double click is one wait.
-  if event.click_count < 2 { play.wait() } else { playback.skip() }
+  // A double click is one wait, but someone who goes on clicking means it.
+  if event.click_count == 2 { playback.skip() } else { play.wait() }
 }
 
 view WaitButton() {
