@@ -116,7 +116,7 @@ half a second.
 ## What's proved
 
 These hold for every bed and every flop, in code that runs to its end. Nothing proves that it never
-panics.
+panics. What the panel says, such as who was bumped or why a wait was refused, is only tested.
 
 **The rules**
 
@@ -125,8 +125,7 @@ panics.
 - A flight goes straight away from the flop, never passes over anybody, and is cut short only by the
   edge or a sleeper.
 - A sleeper is bumped just when they're beside the flop or someone flies into them, and they aren't
-  under the blanket. Those who count as spared are just the ones whom only the blanket kept from a
-  bump. Putting that into words is only tested.
+  under the blanket. They count as spared just when the blanket is all that kept them from a bump.
 - A flop takes one from the number of each sleeper that it bumps, and nothing from anyone else. Nobody
   wakes whose number was above one, who was under the blanket, or who lay more than three squares away.
 - A sleeper rolls only to their lowest free neighbor, only downhill, and at most once in a flop. If
@@ -136,7 +135,7 @@ panics.
 - Each roll moves the blanket the same way, unless it would leave the bed.
 - A flop on a square is refused just when that's taken or the night is over, and then changes nothing.
 - A night is won just when everyone is asleep on a pillow and your space is empty. That's just when
-  the figures behind the panel's three goals are all met. Drawing the goals is only tested.
+  the figures behind the panel's three goals are all met.
 
 The helpers that these claims share with the code, such as the distance between squares and which are
 free, around a flop or under the blanket, have claims of their own. Each sleeper's weight and bounce
@@ -145,16 +144,17 @@ are taken from the table in family.stet, whose numbers are only tested.
 **Waiting**
 
 - A wait never bumps, bounces or wakes anyone. It's just the rolls, by the rules above.
-- It's refused just when the night is over, nobody would roll, or it would be a shortcut as given above,
-  and then changes nothing. Which reason the panel gives is only tested.
-- Whenever four flops or fewer can win with the help of waits, as few on squares can win too.
+- It's refused when the night is over, nobody would roll, or it would be a shortcut as given above, and
+  then changes nothing. That the game takes every other wait is only tested.
+- If you can win in four flops or fewer with waits, you can win as quickly without them. That's because
+  each wait is checked as it's made, and refused if it's a shortcut.
 
 **Dealt nights**
 
 - A dealt night can be won in its kind's par, and in no fewer flops, waits included. No win at par
-  starts with a wait, or with a flop that's beside nobody. The dealer checks each bed before it's dealt,
-  and it's proved that no other bed gets through. That it always finds one is only tested, for every
-  name.
+  starts with a wait, or with a flop that's beside nobody. For flops on squares, that's because only a
+  bed that passes the dealer's check is dealt. For waits, it also relies on shortcuts being refused.
+  That the dealer always finds a bed is only tested, for every name.
 - A dealt night's bed depends on nothing but its name. That it's the same in a browser as in the tests,
   and the same as it was before a change, is only tested.
 - No two nights share a title, which is what scores and the kept night are saved under. A dealt night's
@@ -167,23 +167,20 @@ are taken from the table in family.stet, whose numbers are only tested.
   there is one, however many came before. Neither changes anything while a bed is being made. Starting
   one of the fortnight, or restarting any night, leaves no flops. How a dealt night starts is only
   tested.
-- What's kept of a game that isn't won reopens as just that game, once its night has been dealt again
-  if it needs to be. Whatever was kept, a game that's reopened has that night and those flops, and
-  isn't won. That each change is written to the browser, and read back as the page opens, is only
-  tested.
-- Only session.stet can change the game, and it holds just a flop, an undo and opening a night. No
-  handler can come by a new game in another way, though a function added to that file could put back an
-  old copy.
-- A flop is only made through the functions that finish a press on a square or on Wait, or the one that
-  obeys the shortcuts. An undo or a new night only comes through that last one, or from the panel, the
-  banner or the calendar, or as the page opens. The code for hints and the animation does none of these.
-  Which event calls which function is only tested, and that includes that pointing changes nothing, and
-  that Wait and W make a wait and no other flop.
+- A kept game that isn't won reopens just as it was. A reopened game always has the night and the flops
+  that were kept, and isn't won. That each change is written to the browser, and read back as the page
+  opens, is only tested.
+- The game changes only by a flop, an undo or opening a night. Those are all in session.stet, and no
+  other file can change it. A function added there could still put back an earlier game.
+- Only the code for the squares, Wait and the keys can make a flop. Only the code for the keys, the
+  panel, the banner, Nights and opening the page can undo one or start a night. Hints and the animation
+  can do none of these. What each press does is only tested: that pointing changes nothing, that Wait
+  and W make just a wait, and whether choosing a night goes on with it or starts it again.
 - A score is recorded only for a game that's won, under that night, and as the number of flops that won
   it. Recording keeps the better score, and leaves other nights' alone. That it's recorded in the saved
   scores, that those are read back, and how many stars it earns are only tested.
-- A hint never sends you back from a bed that four flops or fewer can win, waits included. That the flop
-  it offers is a good one is only tested.
+- A hint never sends you back from a bed that four flops or fewer can win, waits included. The flop that
+  it offers, and how many flops it says to undo, are only tested. That can be more than you need to undo.
 
 **The picture**
 
@@ -197,10 +194,9 @@ are taken from the table in family.stet, whose numbers are only tested.
   at once or the other is under the blanket. It runs from where the flight ends to whoever is hit. A
   wait's forecast has no hits, and no target.
 
-These stop at the text and the places that are handed to the functions that write, draw an arrow or a
-burst, or trace an outline. What those put on the canvas is only tested. So is which bed and which flop
-the stage hands to the painter, and where a number sits. The claims about the page rely on Stet's model
-of pages, which is experimental.
+These cover what the painter asks to have drawn, for the bed and the flop that it's given. That it's
+given the right ones, where a number or a tag sits, and what ends up on the canvas are only
+tested. The claims about the page rely on Stet's model of pages, which is experimental.
 
 ## What's checked as it's built or run
 
