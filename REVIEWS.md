@@ -52,3 +52,68 @@ I planted four slips in a copy. The prover caught an animation that makes a flop
 that's refused on some beds for no reason, a hint with the wrong number to undo, and a forecast's tags
 drawn away from their sleepers. README.md also credits the dealer's check with "no win at par starts
 with a wait", which on those 84 nights holds only because the wait is refused.
+
+## 2027-01-09, second review, at 4240c86
+
+Two small bugs, both in how the page is shown. I found no wrong answer and no lost data. The code hasn't
+changed since the review above, so its bug still stands.
+
+### Bug 1: on a phone held sideways, "Next night" and "Take it back" are off the screen
+
+- **Input.** By touch at 844 by 340, tap D2 twice to win night 1. Or tap B1 twice on night 8, which
+  wakes Mum.
+- **Right answer.** The closing banner's button is in sight, as it is at 320 by 568, 568 by 320 and
+  1024 by 768. It's the way on, and the page gives it the focus.
+- **What it did.** The page jumps down by 286 pixels, which hides the night's title and the count of
+  flops, but the banner is still cut off in mid-sentence. Its button lies at 378 to 422, wholly below
+  the window. Scrolling on moves the panel and not the banner, and the button is only whole at 432 of
+  the page's 459 pixels. The next night then opens down there, with its title, lesson, goals and four
+  buttons all out of sight.
+- It's the same at 740 by 300 and 915 by 330. At 844 by 390, only the button's top 12 pixels show.
+
+### Bug 2: in high-contrast mode, the current night and the Sound button can't be read
+
+- **Input.** Turn on forced colors, as Windows' contrast themes do. I used Chromium's emulation of them.
+  Open the page, and then Nights.
+- **Right answer.** Every night and button can be read, as all the others can.
+- **What it did.** The current night's number and title are white on white in the light theme, and black
+  on near black in the dark one. In the light theme the Sound button is also cream on white while the
+  sound is on.
+
+### For the owner to decide
+
+- **A stylus flops on its first tap.** README.md says "On a touch screen, tap once to look and again to
+  flop". On night 8, one tap of a pen on B1 wakes Mum. That suits a pen that can hover, but one that
+  can't gets no look first.
+- **So can a finger, after a number is entered with the keyboard's Enter.** At 390 by 800, type 2 in
+  Rowdy's row and press Enter. The bed opens with D3's forecast showing, and one tap there is "1 flop".
+  After a tap on Play, the same tap only looks. The focus ring also hides D3's sag at that size.
+- **At 640 by 360 the bed is taller than the window,** so rows 1 and 5 can't both be seen whole.
+- **A worker whose download stalls leaves "Making the bed…" up.** It was still there after 40 seconds.
+  If the download fails, the night is dealt on the page at once.
+- **A still bed keeps the processor busy.** With reduced motion and nothing happening, the page worked
+  for 5 seconds in 10, on a machine with no GPU.
+
+### What I tried
+
+I looked where the first review didn't, with the released site in Chromium. Apart from the above, it all
+held up.
+
+- All 29,997 nights, dealt by the browser's own worker. They match the fingerprints in
+  slow/every_night.sh. A solver of my own confirmed each one's sleepers, bumps, pillows and par, waits
+  included, and that no win at par starts with a flop beside nobody. The slowest took 0.26 seconds.
+- Shortcuts. Within two flops of any dealt night's start, no wait leads to a win in one or two that
+  squares can't match. On the tests' bed of Restless 1965, the page refuses the wait and still hints.
+- Hints on 95 random beds. The slowest took 0.13 seconds, or 0.8 with the processor slowed six times.
+- The sound, measured and not heard: a win, a wait, muting, and muting across a reload. Muting lets a
+  lullaby that has begun play out.
+- Winning in sixteen sizes of window. Two fingers, a scroll that starts on a square, and turning the
+  phone between two taps.
+- A double click on a night whose card lies over Restart, holding Enter on Play, and W with Caps Lock
+  and on AZERTY. On a Cyrillic layout that key does nothing.
+- Copy link over plain HTTP, a worker that's missing or is served as HTML, freezing the tab in
+  mid-flop, and quitting the browser and opening it again.
+- 120 rounds of dealing, flopping and opening both dialogs. Elements and listeners didn't pile up.
+
+I didn't try another browser, a real phone or pen, or a screen reader, though every button has a name.
+As the issue asked, I didn't check again what's called proved.
