@@ -35,13 +35,6 @@ a number, all the stars go, and the old text is kept under "mattress-scores.unre
 
 It's written in Stet, whose pages are experimental. It has only been tried in Chromium.
 
-## A question for the owner
-
-**Should a wait be allowed even when it's a shortcut?** It isn't, since two promises would break (see
-Waiting). On 84 dealt nights, such as Calm 209, a win at par could start with a wait. And where a wait is
-quicker than every square, which is very rare, a hint couldn't name the way. No night's par would
-change.
-
 ## The rules
 
 - **Sag.** A sleeper adds three times their weight to their own square, twice their weight one step
