@@ -31,10 +31,10 @@ claim never uses play.flop except [squares.finish_press]
 claim never uses play.wait except [obey, panel.finish_wait]
 
 // Nor can they undo one or start a night, which takes obey, opening the page, or a handler in one
-// of these views.
+// of these views. Nights has to go through the two functions that keep the current night's flops.
 claim never uses session.take_back except [obey, Controls, Ending]
-claim never uses session.start_night except [obey, Controls, Ending, Calendar]
-claim never uses session.start_dealt except [Ending, Calendar]
+claim never uses session.start_night except [obey, Controls, Ending, play.choose_night]
+claim never uses session.start_dealt except [Ending, play.choose_dealt]
 claim never uses session.start_linked except [open_page]
 claim never uses session.reopen_dealt except [open_page]
 

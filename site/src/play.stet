@@ -1,9 +1,8 @@
 // What the player can do to the night that's being played, and what they're told about it.
-import ./bookmark { bookmark_of }
 import ./deal { Deal }
+import ./game { Game }
 import ./grid { Square }
 import ./hints
-import ./nightstand
 import ./playback
 import ./puzzle { Puzzle }
 import ./replay
@@ -159,14 +158,18 @@ live is_under_way = not @is_making and @game.bed.outcome() == :unsettled
 
 // Choosing the night that's under way goes on with it.
 pub fn choose_night(puzzle: Puzzle) {
-  if @is_under_way and puzzle == @game.puzzle {
-    nightstand.keep(bookmark_of(@game))
-  } else {
-    start_night(puzzle)
-  }
+  spec was = old @game
+  spec goes_on = not (old @is_making) and was.puzzle == puzzle and was.win() is none
+  claim @game == if goes_on { was } else { Game(puzzle) }
+
+  if @is_under_way and puzzle == @game.puzzle { session.keep_again() } else { start_night(puzzle) }
 }
 
 pub fn choose_dealt(deal: Deal) {
+  spec was = old @game
+  spec goes_on = not (old @is_making) and was.puzzle.deal() == deal and was.win() is none
+  claim if goes_on { @game == was }
+
   if session.making == deal { return }
   if not @is_making and @game.puzzle.deal() == deal {
     choose_night(@game.puzzle)

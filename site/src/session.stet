@@ -60,6 +60,13 @@ pub fn start_night(puzzle: Puzzle) {
   @making = none
 }
 
+// Another tab may have kept its own night since this one last changed.
+pub fn keep_again() {
+  claim @game == old @game
+
+  change_to(copy @game)
+}
+
 pub fn start_dealt(deal: Deal) { choose(deal, start_of(deal)) }
 
 // A link goes on with its night, if that's the one that was kept.
