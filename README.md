@@ -27,8 +27,9 @@ A reload reopens the night that you last played or chose, with its flops, even i
 If that was a night of the fortnight and had just been won, or what was kept can't be read or has a
 flop that the rules refuse, the page opens at the first of the fourteen that isn't won, and no stars
 are lost. With two tabs, each goes on with its own night and the latest change is kept. Restart and
-choosing another night drop the flops without asking. If the browser can't save, a notice says so and
-the game goes on.
+choosing another night drop the flops without asking. Choosing the night that you're on keeps them,
+even if someone has woken, and starts it afresh only if it's won. If the browser can't save, a notice
+says so and the game goes on.
 
 Saved scores aren't checked. One that's edited by hand is believed, even if it beats par. If one isn't
 a number, all the stars go, and the old text is kept under "mattress-scores.unread".
@@ -167,8 +168,10 @@ are taken from the table in family.stet, whose numbers are only tested.
   other file can change it. A function added there could still put back an earlier game.
 - Only the code for the squares, Wait and the keys can make a flop. Only the code for the keys, the
   panel, the banner, Nights and opening the page can undo one or start a night. Hints and the animation
-  can do none of these. What each press does is only tested: that pointing changes nothing, that Wait
-  and W make just a wait, and whether choosing a night goes on with it or starts it again.
+  can do none of these. What each press does is only tested: that pointing changes nothing, and that
+  Wait and W make just a wait.
+- Choosing the night that you're on leaves the game just as it was, unless it's won, and Nights has no
+  other way to start a night. That each card and row chooses its own night is only tested.
 - A score is recorded only for a game that's won, under that night, and as the number of flops that won
   it. Recording keeps the better score, and leaves other nights' alone. That it's recorded in the saved
   scores, that those are read back, and how many stars it earns are only tested.

@@ -156,13 +156,13 @@ pub fn restart() {
 
 live is_under_way = not @is_making and @game.bed.outcome() == :unsettled
 
-// Choosing the night that's under way goes on with it.
+// Choosing the night that you're on goes on with it, unless it's won.
 pub fn choose_night(puzzle: Puzzle) {
   spec was = old @game
   spec goes_on = not (old @is_making) and was.puzzle == puzzle and was.win() is none
   claim @game == if goes_on { was } else { Game(puzzle) }
 
-  if @is_under_way and puzzle == @game.puzzle { session.keep_again() } else { start_night(puzzle) }
+  if not @is_making and puzzle == @game.puzzle and @game.bed.outcome() != :settled { session.keep_again() } else { start_night(puzzle) }
 }
 
 pub fn choose_dealt(deal: Deal) {
