@@ -1,7 +1,9 @@
 import test_tabs { BrowserTab, css, wait }
 import ./grid
 import ./nights { nights }
-import ./tab { choose_night, news, open_game, painted, score, square }
+import ./tab {
+  choose_night, heading, news, open_game, open_game_in, painted, score, square, wait_for_bed,
+}
 
 with test_tabs
 
@@ -39,6 +41,24 @@ test "a finger aims with one tap, and flops with a second on the same square" {
   // The next flop there has to be aimed afresh.
   tab.tap(square("A5"))
   expect score(tab) == "1 flop Par 1"
+}
+
+test "the square that has the focus when a number is entered takes two taps, or one Enter" {
+  tab = open_game_in(390, 800)
+  tab.tap("Nights")
+  tab.type("Rowdy number", "2")
+  tab.press("enter")
+  wait_for_bed(tab)
+  expect tab.is_focused(square("D3"))
+  if each(true, false) {
+    tab.tap(square("D3"))
+    expect heading(tab) == "Rowdy 2, 0 flops" and news(tab) == "Tap D3 again to flop there."
+    tab.tap(square("D3"))
+  } else {
+    tab.press("enter")
+  }
+
+  expect heading(tab) == "Rowdy 2, 1 flop"
 }
 
 test "the page stops asking for a second tap once the aim has gone" {
