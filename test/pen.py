@@ -38,6 +38,32 @@ class Pen(PageTest):
                 self.assertEqual(self.text(".ending h2"), "You woke Mum!")
                 self.click(".ending button", "pen")
 
+    def rest_a_palm(self):
+        self.send("Input.dispatchTouchEvent", type="touchStart", touchPoints=[self.middle_of(square("G5"))])
+        self.send("Input.dispatchTouchEvent", type="touchCancel", touchPoints=[])
+
+    def test_nothing_before_a_first_tap_or_during_it_makes_it_a_flop(self):
+        interruptions = {
+            "a focus": lambda: self.run_script("it => document.querySelector(it).focus()", B1),
+            "a hover": lambda: self.hover(B1, "pen"),
+            "a key": lambda: self.send("Input.dispatchKeyEvent", type="keyDown", key="Shift"),
+            "a palm": self.rest_a_palm,
+        }
+        for name, interrupt in interruptions.items():
+            for is_during in [False, True]:
+                with self.subTest(name, is_during=is_during):
+                    self.choose_night(1)
+                    self.choose_night(8)
+                    self.click(square("C2"), "pen")
+                    if not is_during:
+                        interrupt()
+                    self.point("mousePressed", B1, "pen", button="left", clickCount=1)
+                    if is_during:
+                        interrupt()
+                    self.point("mouseReleased", B1, "pen", button="left", clickCount=1)
+                    self.assertEqual(self.heading(), "One ear open, 0 flops")
+                    self.assertEqual(self.text(".news"), "Tap B1 again to flop there.")
+
     def test_a_quick_double_tap_is_two_taps(self):
         self.click(B1, "pen")
         self.assertEqual(self.heading(), "One ear open, 0 flops")

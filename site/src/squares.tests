@@ -1,3 +1,4 @@
+import random
 import test_tabs { BrowserTab, css, wait }
 import ./grid
 import ./nights { nights }
@@ -92,6 +93,39 @@ test "whatever comes between two taps, the second flops just when the page says 
     tab.tap(square("A5"))
     expect (score(tab) == "1 flop Par 1") == is_promised
     tab.press("r")
+  }
+}
+
+test "in any mix of keys, mouse and finger, only a second tap that the page asked for flops" {
+  set_time_limit(120s)
+  var dice = random.new(each(1, 2, 3))
+  tab = open_game()
+  tab.set_reduced_motion(true)
+
+  // The square of the latest tap, unless that was a flop.
+  var looked_at: Text? = none
+  for _ in 0..24 {
+    // Nobody ever lies on these two, and a flop there wakes nobody.
+    name = ["A4", "A5"][dice.below(2)]
+    match dice.below(8) {
+      0 => tab.focus(square(name))
+      1 => tab.hover(square(name))
+      2 => tab.press(if name == "A4" { "up" } else { "down" })
+      3 => tab.press("u")
+      4 => tab.press("h")
+      5 => tab.click(square(name))
+      else => {}
+    }
+
+    (before, is_asked) = (score(tab), news(tab) == "Tap {name} again to flop there.")
+    expect not is_asked or looked_at == name
+    tab.finger_down(square(name), 20.0, 20.0)
+    if dice.below(3) == 0 { tab.press("shift") }
+    tab.finger_up()
+    expect (score(tab) != before) == is_asked
+    expect is_asked or news(tab) == "Tap {name} again to flop there."
+    looked_at = if is_asked { none } else { name }
+    if tab.is_visible(css(".ending")) { tab.press("r") }
   }
 }
 
