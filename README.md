@@ -5,15 +5,21 @@ soft bed. Flop onto it until every head is on a pillow and there's a space left 
 and without waking anyone. There's a fortnight of nights, the page deals more, and your best scores are
 kept in the browser.
 
-Point at an empty square to see what a flop would do, and click to make it. On a touch screen, tap
-once to look and again to flop. With a keyboard, Tab to the bed and use the arrows and Enter. Undo
-and hints cost nothing, and Undo goes back to the start of the night. When a key removes or disables
-whatever has the focus, and nothing else takes it, the bed gets it, at the square that last had it.
-Holding U undoes flop after flop, and any other shortcut acts once however long it's held. Wait, or W,
-lets everyone roll with nobody bumped.
+Point at an empty square to see what a flop would do, and click to make it. With a keyboard, Tab to the
+bed and use the arrows and Enter. Undo and hints cost nothing, and Undo goes back to the start of the
+night. When a key removes or disables whatever has the focus, and nothing else takes it, the bed gets
+it, at the square that last had it. Holding U undoes flop after flop, and any other shortcut acts once
+however long it's held. Wait, or W, lets everyone roll with nobody bumped.
+
+With a finger or a pen, tap once to look and again on the same square to flop. That goes for every pen,
+even one that can hover. A forecast that's showing for any other reason, such as the focus or hovering,
+isn't a first tap. A tap flops only while the panel asks for it, which lasts until it has other news, or
+the focus or the mouse moves the forecast. A pen can hover elsewhere meanwhile, and the tapped square's
+forecast is back once it has gone.
 
     stet run --watch    # serves it at http://127.0.0.1:8080
     stet test           # the page tests need Chromium
+    stet test --scripts # adds those in test/, which need Python too
     stet test --browser # adds a game of 1,001 flops, which takes minutes
     stet prove
     slow/every_night.sh # deals all 29,997 nights, which takes three minutes
@@ -228,6 +234,8 @@ tested. The claims about the page rely on Stet's model of pages, which is experi
 - The page: pointer, touch and keys, the goals, stars and saving. Runs of flops, waits, undos,
   hints, restarts and reloads are compared with a plain stack of beds. The sounds run in the tests, but
   nobody has heard them.
+- That one tap never flops by itself. A finger's taps are mixed at random with keys and the mouse, and
+  test/pen.py plays with Chromium's emulation of a pen.
 - Wait's button, key and forecast, and that the four buttons fit a phone. A night that was kept before
   there were waits still opens.
 

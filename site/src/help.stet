@@ -14,7 +14,7 @@ pub view Help(on.close) {
     <p>
       "Get every head onto a pillow and keep the two squares marked YOU clear, in few flops "
       "and without waking anyone. Point at an empty square to see what a flop would do, and click "
-      "to make it. On a touch screen, tap once to look and again to flop."
+      "to make it. With a finger or a pen, tap once to look and again to flop."
     </p>
     <div class="rules">
       <Rule title="1. You flop">

@@ -68,8 +68,8 @@ view WaitButton() {
     disabled={not play.can_wait}
     on.focus={play.aim_at(:wait)}
     on.blur={if play.aim == :wait { play.aim_at(none) }}
-    on.pointermove={if not event.touch { play.aim_at(:wait) }}
-    on.pointerleave={if not event.touch { play.aim_at(none) }}
+    on.pointermove={play.point_at(:wait, event)}
+    on.pointerleave={play.point_away(event)}
     on.pointerdown={@is_too_early = play.is_making}
     on.click={finish_wait(event)}
   >

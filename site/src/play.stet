@@ -17,10 +17,18 @@ const invitation = "Pick an empty square to flop on. Get every head onto a pillo
 pub live game = session.game
 pub live is_making = session.making is not none
 
-// What has just happened, in words.
-pub var news = invitation
+// The square that a finger or a pen has tapped once, for as long as the page asks for a second tap.
+var tapped: Square? = none
 
-pub fn tell(text: Str) { @news = text }
+var told = invitation
+
+// What has just happened, in words.
+pub live news = if @tapped is some(square) { words.tap_again(square) } else { @told }
+
+pub fn tell(text: Str) {
+  @told = text
+  @tapped = none
+}
 
 // The square that's being pointed at, or Wait.
 pub var aim: Flop? = none
@@ -33,12 +41,17 @@ pub live forecast = if playback.playing is none and @aim is some(aimed) {
 }
 
 pub fn aim_at(target: Flop?) {
-  // A second tap only flops while the aim is still on its square.
-  if @aim is some(:onto(was)) and target != @aim and @news == words.tap_again(was) {
-    @news = invitation
-  }
-
+  if target?.square() != @tapped { @tapped = none }
   @aim = target
+}
+
+// A pen hovers over other places as it's lifted away, and that doesn't undo its first tap.
+pub fn point_at(target: Flop, event: PointerEvent) {
+  if event.pen { @aim = target } else if not event.touch { aim_at(target) }
+}
+
+pub fn point_away(event: PointerEvent) {
+  if not event.touch { @aim = @tapped.map(square => Flop.onto(square)) }
 }
 
 // The square that the latest hint suggested, until the bed changes.
@@ -62,12 +75,23 @@ pub live shown_stars = if playback.playing is none { @best_stars } else { @stars
 live best_stars = @game.puzzle.deal().map(deal => scorebook.scores.dealt_stars(deal)) else 0
 var stars_before_flop = 0
 
-// A finger can't hover, so its first tap only aims.
-pub fn try_out(square: Square) {
+// A finger or a pen looks with its first tap, whatever was showing already.
+pub fn tap(square: Square) {
+  if @tapped == square { flop(square) } else { try_out(square) }
+}
+
+fn try_out(square: Square) {
+  claim never uses session.flop
+
   playback.skip()
-  if @game.bed.outcome() != :unsettled { return }
+  if not @is_under_way { return }
   @aim = :onto(square)
-  if @game.bed.is_free(square) { @news = words.tap_again(square) } else { flop(square) }
+  if @game.bed.sleeper_at(square) is some(sleeper) {
+    tell(words.taken_by(sleeper.who))
+  } else {
+    @told = invitation
+    @tapped = square
+  }
 }
 
 // A press while the bed is still moving only hurries it along.
@@ -79,7 +103,7 @@ pub fn flop(square: Square) {
 
   if @game.bed.outcome() != :unsettled { return }
   if @game.bed.sleeper_at(square) is some(sleeper) {
-    @news = "That's {sleeper.who.label}! Flop onto an empty square."
+    tell(words.taken_by(sleeper.who))
     return
   }
 
@@ -95,18 +119,14 @@ pub fn wait() {
   if not @is_under_way { return }
   match session.flop(:wait) {
     some(turn) => show(turn)
-    none => @news = if wait_on(@game.bed) is none {
-      words.nobody_would_roll
-    } else {
-      words.shortcut
-    }
+    none => tell(if wait_on(@game.bed) is none { words.nobody_would_roll } else { words.shortcut })
   }
 }
 
 fn show(turn: Turn) {
   @hinted = none
   @aim = none
-  @news = words.describe_turn(turn)
+  tell(words.describe_turn(turn))
   @stars_before_flop = @best_stars
   scorebook.save_if_won(@game)
   playback.start(turn)
@@ -116,7 +136,7 @@ pub fn take_back() {
   if not session.take_back() { return }
   playback.skip()
   @hinted = none
-  @news = "That flop never happened."
+  tell("That flop never happened.")
 }
 
 pub fn give_hint() {
@@ -130,7 +150,7 @@ pub fn give_hint() {
   playback.skip()
   hint = hints.hint_for(@game)
   @hinted = if hint is :flop(square, _) { square } else { none }
-  @news = words.describe_hint(hint)
+  tell(words.describe_hint(hint))
 }
 
 pub fn start_night(puzzle: Puzzle) {
@@ -147,7 +167,7 @@ fn forget_the_night() {
   playback.skip()
   @hinted = none
   @aim = none
-  @news = invitation
+  tell(invitation)
 }
 
 pub fn restart() {
@@ -162,7 +182,11 @@ pub fn choose_night(puzzle: Puzzle) {
   spec goes_on = not (old @is_making) and was.puzzle == puzzle and was.win() is none
   claim @game == if goes_on { was } else { Game(puzzle) }
 
-  if not @is_making and puzzle == @game.puzzle and @game.bed.outcome() != :settled { session.keep_again() } else { start_night(puzzle) }
+  if not @is_making and puzzle == @game.puzzle and @game.bed.outcome() != :settled {
+    session.keep_again()
+  } else {
+    start_night(puzzle)
+  }
 }
 
 pub fn choose_dealt(deal: Deal) {

@@ -3,15 +3,13 @@
 import ./grid { Direction, Square }
 import ./play
 import ./surface { Spot, Surface, middle_of, picture_height, picture_width, surface_of }
-import ./turn { Flop }
 import ./words
 
 // The one square that Tab stops at. The arrow keys move it.
 var cursor = Square { column: 3, row: 2 }
 
-// A tap notes where the aim was as the finger came down, since the focus moves it before the click.
 // A press that began while the bed was being made is too early, however late it ends.
-type Press = mouse_or_key | tap(aim: Flop?) | too_early
+type Press = mouse_or_key | tap | too_early
 
 var press = Press.mouse_or_key
 
@@ -19,15 +17,17 @@ fn begin_press(how: Press) {
   @press = if play.is_making { :too_early } else { how }
 }
 
+fn is_tap(event: PointerEvent) -> Bool { event.touch or event.pen }
+
 fn finish_press(square: Square, event: PointerEvent) {
-  match @press {
-    :tap(aim) => if aim == :onto(square) { play.flop(square) } else { play.try_out(square) }
-
+  if @press == :too_early {
+    play.aim_at(none)
+  } else if @press == :tap or is_tap(event) {
+    // Not every browser's click says what made it, and a key or a palm can interrupt a press.
+    play.tap(square)
+  } else if event.click_count < 2 {
     // A double click is one flop.
-    :mouse_or_key => if event.click_count < 2 { play.flop(square) }
-
-    // The focus has aimed at the square, which mustn't count as a first tap.
-    :too_early => play.aim_at(none)
+    play.flop(square)
   }
 
   @press = :mouse_or_key
@@ -47,7 +47,7 @@ pub view Squares() {
     class="squares"
     role="group"
     aria-label="Squares of the bed"
-    on.pointerdown={begin_press(if event.touch { :tap(play.aim) } else { :mouse_or_key })}
+    on.pointerdown={begin_press(if is_tap(event) { :tap } else { :mouse_or_key })}
     on.keydown={if not event.repeat { begin_press(:mouse_or_key) }}
     on.pointercancel={@press = :mouse_or_key}
     on.keydown.up.prevent={move_cursor(:up)}
@@ -84,8 +84,8 @@ view SquareButton(square: Square, sheet: Surface) {
       play.aim_at(:onto(square))
     }
     on.blur={if play.aim == :onto(square) { play.aim_at(none) }}
-    on.pointermove={if not event.touch { play.aim_at(:onto(square)) }}
-    on.pointerleave={if not event.touch { play.aim_at(none) }}
+    on.pointermove={play.point_at(:onto(square), event)}
+    on.pointerleave={play.point_away(event)}
     on.click={finish_press(square, event)}
   ></button>
 }

@@ -43,6 +43,8 @@ pub fn describe_turn(turn: Turn) -> Text {
 pub const nobody_would_roll = "Nobody would roll."
 pub const shortcut = "Every empty square is beside someone, and a wait here would be a shortcut."
 
+pub fn taken_by(who: Member) -> Text { "That's {who.label}! Flop onto an empty square." }
+
 pub fn tap_again(square: Square) -> Text { "Tap {square.name()} again to flop there." }
 
 pub fn describe_hint(hint: Hint) -> Text {
