@@ -110,8 +110,9 @@ The dealer seeds Stet's `random` with the name, scatters the family, flops at ra
 where they end up. It does that again until a bed passes the check in fairness.stet. So a change to the
 dealer, the check, the rules or `random` can alter the beds, and the scores and links that people have
 would then stand for others. The tests hold fingerprints of the beds: **if one fails, undo the change.**
-A night is dealt in a worker, or on the page if none will start. The slowest, Rowdy 2973, takes about
-half a second.
+A night is dealt in a worker, or on the page if none has answered in two seconds. The slowest, Rowdy
+2973, takes about half a second. So once the page has opened, a bed is ready within five seconds
+whatever the connection does, and nothing changes if that comes back later.
 
 ## What's proved
 
@@ -216,7 +217,7 @@ tested. The claims about the page rely on Stet's model of pages, which is experi
   match their fingerprints. slow/every_night.sh, which the gate doesn't run, finds that all 29,997
   differ and match theirs.
 - Choosing a dealt night, its row's figures, "Next night", links, and presses while the bed is being
-  made. Dealing with no worker was only tried by hand.
+  made. test/stall.py deals nights while the connection is refused, stalled or trickling.
 - Following the hints wins, in as many flops as they promise. From every bed that can still be won at
   par, on the fourteen and on six dealt nights, they keep to par.
 - The animation joins up, and ends at the real bed.

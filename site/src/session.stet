@@ -103,9 +103,21 @@ action make(deal: Deal, bookmark: Bookmark, was_chosen: Bool) {
   @making = none
 }
 
-// Deals in a worker if one will start, so that the page can go on.
+// A bed has to be ready in five seconds, and this leaves a slow phone time to deal it itself.
+const worker_patience = 2s
+
+// Deals in a worker, so that the page can go on. But a worker's script has to be downloaded, which
+// may fail or never end.
 fn dealt_aside(deal: Deal) -> Dealt {
-  if await worker.run(() => Dealt(deal)) is some(night) { return night }
+  answer = await race(
+    () => await worker.run(() => Dealt(deal)),
+    () => {
+      await sleep(worker_patience)
+      none
+    },
+  )
+
+  if answer is some(night) { return night }
   night = Dealt(deal)
 
   // Presses have been held up meanwhile, and have to arrive before the bed is ready.
