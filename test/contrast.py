@@ -75,6 +75,32 @@ class Light(PageTest):
             self.hover("h1")
         self.expect_first_to_stand_out(shades)
 
+    def test_the_current_kind_of_dealt_night_stands_out(self):
+        self.click("[aria-label=Nights]")
+        self.click("[aria-label='Play Calm']")
+        self.wait_until(lambda: self.heading() == "Calm 1, 0 flops")
+        self.expect_readable("body")
+        self.click("[aria-label=Nights]")
+        self.expect_readable("dialog")
+        self.expect_first_to_stand_out(self.measure(SHADE, "dialog form"))
+
+    def test_every_label_can_be_read_on_every_screen_and_under_the_pointer(self):
+        for screen, presses, shown, pointed_at in [
+            ("a new night", [], "body", ["[aria-label=Sound]", square("C1"), ".buttons > :last-child"]),
+            ("a win", [square("D2")], "body", [".ending button"]),
+            ("Nights", ["[aria-label=Nights]"], "dialog", ["#night-1", "#night-2"]),
+            ("a loss", ["#night-8", square("B1")], "body", []),
+            ("a night with no stars", ["[aria-label=Nights]"], "dialog", []),
+            ("the help", ["[aria-label=Close]", "[aria-label='How to play']"], "dialog", []),
+        ]:
+            for selector in presses:
+                self.click(selector)
+            for selector in [None, *pointed_at]:
+                with self.subTest(screen, pointed_at=selector):
+                    if selector:
+                        self.hover(selector)
+                    self.expect_readable(shown)
+
 
 class Dark(Light):
     theme = "dark"
