@@ -40,6 +40,9 @@ says so and the game goes on.
 Saved scores aren't checked. One that's edited by hand is believed, even if it beats par. If one isn't
 a number, all the stars go, and the old text is kept under "mattress-scores.unread".
 
+In high-contrast mode, every label can be read in the light theme and the dark. The current night has
+the theme's highlight, and so has Sound while it's on.
+
 It's written in Stet, whose pages are experimental. It has only been tried in Chromium.
 
 ## The rules
@@ -237,6 +240,7 @@ tested. The claims about the page rely on Stet's model of pages, which is experi
   nobody has heard them.
 - That one tap never flops by itself. A finger's taps are mixed at random with keys and the mouse, and
   test/pen.py plays with Chromium's emulation of a pen.
+- High contrast. test/contrast.py measures each label's pixels, in Chromium's emulation of both themes.
 - Wait's button, key and forecast, and that the four buttons fit a phone. A night that was kept before
   there were waits still opens.
 

@@ -58,9 +58,18 @@ dialog h2 {
   min-height: 2.75rem;
 }
 
-.room > header button[aria-pressed="true"]:not(:hover) {
-  background: none;
-  color: inherit;
+@media not (forced-colors: active) {
+  .room > header button[aria-pressed="true"]:not(:hover) {
+    background: none;
+    color: inherit;
+  }
+}
+
+/* The look gives a pressed or current button the theme's highlight, and the browser then leaves all
+   its colors alone. So none of ours may reach one. */
+@media (forced-colors: active) {
+  button:focus-visible { outline-color: CanvasText; }
+  button:disabled { opacity: 1; }
 }
 
 h1 {

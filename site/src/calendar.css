@@ -88,3 +88,18 @@ input { text-align: center; }
 
 .earned { color: var(--gold); }
 .earned :global(svg) { fill: currentColor; }
+
+@media (forced-colors: active) {
+  li button[aria-current="true"] {
+    border-color: Highlight;
+    background: Highlight;
+  }
+
+  .stars, .earned { color: inherit; }
+
+  /* Every row's border shows here, so it takes more than a color. */
+  form[aria-current="true"] {
+    border-color: Highlight;
+    border-inline-start-width: 1rem;
+  }
+}
