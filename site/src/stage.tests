@@ -1,6 +1,6 @@
 // These try the picture in windows of different sizes.
-import test_tabs { BrowserTab, TestColor, css, wait }
-import ./tab { choose_night, flop, open_game, open_game_in, painted, square }
+import test_tabs { BrowserTab, TestColor, css, open_blank_tab, wait }
+import ./tab { choose_night, flop, heading, open_game, open_game_in, painted, square }
 
 with test_tabs
 
@@ -59,4 +59,63 @@ test "in any window, a banner leaves every square showing, and holds its button 
     expect 0.0 < button.y + button.height / 2.0 < F64(height)
     tab.press("u")
   }
+}
+
+fn open_by_touch(width: Int, height: Int) -> BrowserTab {
+  tab = open_blank_tab()
+  tab.add_touch_screen()
+  tab.resize(width, height)
+  tab.set_reduced_motion(true)
+  tab.visit("/")
+  tab.set_frame_rate(5)
+  tab
+}
+
+// Every match is wholly in the window, and nothing scrolls sideways.
+fn expect_in_sight(tab: BrowserTab, parts: Str, width: Int, height: Int) {
+  for box in tab.bounding_boxes(css(parts)) {
+    expect 0.0 <= box.x and box.x + box.width <= F64(width)
+    expect 0.0 <= box.y and box.y + box.height <= F64(height)
+  }
+
+  expect not tab.overflows_horizontally(css("html"))
+}
+
+fn expect_night_in_sight(tab: BrowserTab, width: Int, height: Int) {
+  expect_in_sight(tab, ".briefing h2, .squares button", width, height)
+}
+
+fn expect_banner_in_sight(tab: BrowserTab, width: Int, height: Int) {
+  expect_in_sight(tab, ".ending, .ending button", width, height)
+  banner = tab.bounding_box(css(".ending"))
+  expect not tab.bounding_boxes(css(".squares button")).any(it => it.overlaps(banner))
+}
+
+test "on a phone, each night opens in sight, and so does the banner that ends it" {
+  set_time_limit(120s)
+  (width, height) = each(
+    (844, 340),
+    (844, 390),
+    (915, 330),
+    (740, 300),
+    (667, 375),
+    (640, 360),
+    (568, 320),
+    (320, 568),
+  )
+  tab = open_by_touch(width, height)
+  expect heading(tab) == "Lights out, 0 flops"
+  expect_night_in_sight(tab, width, height)
+  for _ in 0..2 { tab.tap(square("D2")) }
+  expect_banner_in_sight(tab, width, height)
+  tab.tap("Next night")
+  expect heading(tab) == "Downhill, 0 flops"
+  expect_night_in_sight(tab, width, height)
+
+  choose_night(tab, 8)
+  for _ in 0..2 { tab.tap(square("B1")) }
+  expect tab.is_visible("You woke Mum!")
+  expect_banner_in_sight(tab, width, height)
+  tab.tap("Take it back")
+  expect heading(tab) == "One ear open, 0 flops"
 }
