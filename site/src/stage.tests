@@ -1,6 +1,9 @@
 // These try the picture in windows of different sizes.
 import test_tabs { BrowserTab, TestColor, css, open_blank_tab, wait }
-import ./tab { choose_night, flop, heading, open_game, open_game_in, painted, square }
+import ./tab {
+  choose_night, flop, follow_hints, heading, open_game, open_game_in, painted, play_dealt, reload,
+  square, wait_for_bed,
+}
 
 with test_tabs
 
@@ -34,13 +37,14 @@ test "on a phone that's held sideways, the banner doesn't hide whoever woke" {
   expect not tab.bounding_box(css(".ending")).overlaps(tab.bounding_box(square("F5")))
 }
 
-// Phones, tablets and laptops, on both sides of each width at which the layout changes.
+// Phones, tablets and laptops, on both sides of each width and height at which the layout changes.
 const windows = [
   (320, 568), (390, 844), (568, 320), (641, 360), (667, 375), (844, 390), (768, 1024), (900, 1200),
-  (1024, 600), (1280, 800),
+  (1024, 600), (1280, 800), (568, 300), (1920, 300), (568, 480), (568, 481), (640, 481), (641, 481),
+  (800, 481), (1280, 481), (640, 640), (700, 701), (896, 896),
 ]
 
-test "in any window, a banner leaves every square showing, and holds its button in sight" {
+test "in any window, a banner leaves every square showing, and is wholly in sight with its button" {
   set_time_limit(5m)
   tab = open_game()
   tab.set_reduced_motion(true)
@@ -54,9 +58,8 @@ test "in any window, a banner leaves every square showing, and holds its button 
     tab.resize(width, height)
     tab.press_in(square(last_flop), "enter")
     (banner, button) = (tab.bounding_box(css(".ending")), tab.bounding_box(css(".ending button")))
-    expect not tab.bounding_boxes(css(".squares button")).any(it => it.overlaps(banner))
+    expect_banner_in_sight(tab, width, height)
     expect banner.x < button.x and button.x + button.width < banner.x + banner.width <= F64(width)
-    expect 0.0 < button.y + button.height / 2.0 < F64(height)
     tab.press("u")
   }
 }
@@ -118,4 +121,52 @@ test "on a phone, each night opens in sight, and so does the banner that ends it
   expect_banner_in_sight(tab, width, height)
   tab.tap("Take it back")
   expect heading(tab) == "One ear open, 0 flops"
+}
+
+fn scroll_to_the_end(tab: BrowserTab) { tab.scroll_by(css(".legend"), 0.0, 2000.0) }
+
+test "in any window, wherever it was scrolled to, a night opens in sight and ends in sight" {
+  set_time_limit(5m)
+  (width, height) = each(windows)
+  tab = open_by_touch(width, height)
+
+  // This night has one of the longest lessons, and a wait wins it.
+  choose_night(tab, 7)
+  tab.click(square("C3"))
+  scroll_to_the_end(tab)
+  tab.reload()
+  expect_night_in_sight(tab, width, height)
+  scroll_to_the_end(tab)
+  tab.press("w")
+  expect_banner_in_sight(tab, width, height)
+  scroll_to_the_end(tab)
+  tab.tap("Next night")
+  expect heading(tab) == "One ear open, 0 flops"
+  expect_night_in_sight(tab, width, height)
+
+  // A page that opens on a night that's over has to show both.
+  tab.click(square("B1"))
+  scroll_to_the_end(tab)
+  tab.reload()
+  expect_night_in_sight(tab, width, height)
+  expect_banner_in_sight(tab, width, height)
+}
+
+test "on a phone, so does a dealt night, though it comes later" {
+  set_time_limit(120s)
+  (width, height) = each((320, 568), (568, 300))
+  tab = open_by_touch(width, height)
+  play_dealt(tab, "Calm", 1)
+  follow_hints(tab, 2)
+  expect_banner_in_sight(tab, width, height)
+  scroll_to_the_end(tab)
+  tab.tap("Next night")
+  wait_for_bed(tab)
+  expect_night_in_sight(tab, width, height)
+  play_dealt(tab, "Rowdy", 1)
+  tab.click(square("E4"))
+  scroll_to_the_end(tab)
+  reload(tab)
+  expect_night_in_sight(tab, width, height)
+  expect_banner_in_sight(tab, width, height)
 }
