@@ -40,6 +40,11 @@ says so and the game goes on.
 Saved scores aren't checked. One that's edited by hand is believed, even if it beats par. If one isn't
 a number, all the stars go, and the old text is kept under "mattress-scores.unread".
 
+The page fits any window that's at least 320 wide and 568 high, or 568 wide and 300 high, and never
+scrolls sideways. Each night opens with its title and all five rows in sight, after a reload too. When
+it ends, the whole banner is brought into sight, and hides no square. In a sideways window that's no
+more than 480 high, the bed stays put, and the banner and the panel scroll beside it.
+
 In high-contrast mode, every label can be read in the light theme and the dark. The current night has
 the theme's highlight, and so has Sound while it's on.
 
@@ -229,8 +234,10 @@ tested. The claims about the page rely on Stet's model of pages, which is experi
 - The frame's letters and numbers are in line with the squares that they name.
 - No writing lies over other writing, and YOU is on each empty square of your space, in random games
   at a phone's size and a laptop's.
-- The whole bed is painted at several sizes and zooms, the closing banner hides no square in ten
-  windows, and each square's button lies where the square is painted as each night starts.
+- The whole bed is painted at several sizes and zooms, and each square's button lies where the square
+  is painted as each night starts.
+- In 21 windows, wherever the page was scrolled to, a night opens in sight, and its banner is in sight
+  and hides no square.
 - Pixels are sampled for two sags' digits, one sleeper's number, the arrows, a hit in each direction,
   the blanket and its outline. The rest of the artwork, with a forecast's faces, was mostly checked by
   eye.

@@ -6,6 +6,8 @@
   <meta name="description" content="A bedtime puzzle: flop onto a sagging family bed until every head is on a pillow.">
   <link rel="icon" href="/moon.svg">
   <title>Everyone on One Mattress</title>
+  <!-- Stet keeps the scroll in the history and goes back to it, but a night has to open in sight. -->
+  <script>history.replaceState(null, "")</script>
   %SCRIPTS%
   %STYLES%
 </head>

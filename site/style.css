@@ -94,7 +94,9 @@ h1 {
 .stage {
   grid-area: stage;
   position: sticky;
-  top: 0;
+
+  /* In a low window, the top of the headboard can scroll away to make room for the banner. */
+  top: clamp(-2.5rem, 100dvh - 40rem, 0rem);
 }
 
 .picture { position: relative; }
@@ -133,9 +135,48 @@ h1 {
     gap: 0.6rem;
   }
 
+  .stage {
+    position: static;
+    margin-inline: -0.6rem;
+  }
+
+  /* In a squarish window, the bed leaves room for the header and the briefing above it. */
+  @media (min-width: 25rem) {
+    .stage {
+      justify-self: center;
+      width: min(100% + 1.2rem, (100svh - 13rem) * 800 / 730);
+    }
+  }
+}
+
+/* On a phone that's held sideways, the bed stays put and has the window's whole height. The rest
+   scrolls by beside it, with the banner first. */
+@media (max-height: 30rem) and (orientation: landscape) {
+  .room {
+    --bed: min(100svh * 800 / 730, 100vw - 17rem);
+    max-width: calc(var(--bed) + 34rem);
+    padding: 0.25rem 0.5rem 0.75rem calc(var(--bed) + 0.75rem);
+  }
+
+  .room > header button { padding-inline: 0.5rem; }
+  .room > header .wide-only { display: none; }
+  h1 { font-size: 1rem; }
+
+  .room > main {
+    grid-template: "stage" "briefing" "controls" "family" / minmax(0, 1fr);
+    gap: 0.4rem;
+  }
 
   .stage {
-    position: relative;
-    margin-inline: -0.6rem;
+    position: static;
+    width: 100%;
+    margin: 0;
+  }
+
+  .picture {
+    position: fixed;
+    top: calc((100svh - var(--bed) * 730 / 800) / 2);
+    width: var(--bed);
+    margin-inline-start: calc(-0.5rem - var(--bed));
   }
 }

@@ -2,6 +2,7 @@
 .ending {
   position: relative;
   margin: -11% 6% 0;
+  scroll-margin-block: 0.25rem;
   display: flex;
   flex-wrap: wrap;
   align-items: center;
@@ -20,7 +21,7 @@
 
 h2 {
   margin: 0;
-  font-size: clamp(1rem, 2.2vw, 1.4rem);
+  font-size: clamp(1rem, min(2.2vw, 3.8svh), 1.4rem);
 }
 
 p {
@@ -43,4 +44,16 @@ button { flex: none; }
     margin-inline: 0.6rem;
     padding: 0.6rem 0.8rem;
   }
+}
+
+/* There's no room under the bed here, so it's beside it. */
+@media (max-height: 30rem) and (orientation: landscape) {
+  .ending {
+    margin: 0;
+    gap: 0.4rem 0.75rem;
+    padding: 0.5rem 0.7rem;
+  }
+
+  /* At this end, a double tap's second half can't land on Restart. */
+  button { margin-inline-start: auto; }
 }

@@ -17,10 +17,13 @@ pub view Ending(on.show_nights) {
   }
 }
 
+// The focus alone would only bring the button.
+fn bring_into_sight() { Window.scroll_into_view("ending") }
+
 view Won(on.show_nights) {
   (par, flops) = (play.game.puzzle.par(), play.game.flops.size)
 
-  <section class="ending" role="alert">
+  <section id="ending" class="ending" role="alert" on.mount={bring_into_sight()}>
     <div>
       <h2>"Good night, everyone " <Stars count={stars_for(flops, par)}/></h2>
       <p>
@@ -47,7 +50,7 @@ view NextNight(...button) {
 view Lost() {
   woken = play.game.bed.woken()
 
-  <section class="ending lost" role="alert">
+  <section id="ending" class="ending lost" role="alert" on.mount={bring_into_sight()}>
     <div>
       <h2>"You woke {words.names(woken)}!"</h2>
       <p>

@@ -83,12 +83,12 @@ h2 {
   line-height: 1.4;
 }
 
-@media (min-width: 56rem) {
+@media (min-width: 56rem) and (height > 30rem) {
   .briefing { padding-top: 0.6rem; }
 }
 
 /* On a phone, what you need between flops comes straight after the bed. */
-@media (max-width: 40rem) {
+@media (max-width: 40rem), (max-height: 30rem) and (orientation: landscape) {
   h2 { font-size: 1.4rem; }
   .briefing p:last-child { font-size: 0.9rem; }
   .buttons, .news { order: -1; }
@@ -96,11 +96,15 @@ h2 {
 }
 
 /* The narrowest phones only have room for four buttons if each icon is over its word. */
-@media (max-width: 24rem) {
+@media (max-width: 24rem), (max-width: 50rem) and (max-height: 30rem) and (orientation: landscape) {
   .buttons button {
     flex-direction: column;
     gap: 0.1rem;
     height: auto;
     padding-block: 0.35rem;
   }
+}
+
+@media (max-height: 30rem) and (orientation: landscape) {
+  .controls { padding: 0.5rem; }
 }

@@ -8,7 +8,8 @@ import ./playback
 import ./words
 
 pub view Briefing() {
-  <section class="briefing">
+  // Each night opens at the top of the page, wherever the last one had left it.
+  <section class="briefing" key={play.game.puzzle.title()} on.mount={Window.scroll("html", 0, 0)}>
     match play.game.puzzle {
       :fortnight(index) => {
         <p class="eyebrow">"Night {index + 1} of {nights.size}"</p>
@@ -20,7 +21,7 @@ pub view Briefing() {
         <h2>{night.deal.title()}</h2>
         <div class="dealt">
           <span>"Your best " <Stars count={play.shown_stars}/></span>
-          <CopyLink deal={night.deal} key={night.deal.title()}/>
+          <CopyLink deal={night.deal}/>
         </div>
       }
     }

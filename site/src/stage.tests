@@ -15,7 +15,7 @@ fn shows_whole_bed(tab: BrowserTab) -> Bool {
 }
 
 test "the whole bed is painted when it's 300 pixels wide, as a new canvas already is" {
-  expect shows_whole_bed(open_game_in(732, 412))
+  expect shows_whole_bed(open_game_in(732, 640))
 }
 
 // Beside the panel, the bed is 432 pixels narrower than the window. A ratio under 1 is a page
@@ -41,7 +41,7 @@ test "on a phone that's held sideways, the banner doesn't hide whoever woke" {
 const windows = [
   (320, 568), (390, 844), (568, 320), (641, 360), (667, 375), (844, 390), (768, 1024), (900, 1200),
   (1024, 600), (1280, 800), (568, 300), (1920, 300), (568, 480), (568, 481), (640, 481), (641, 481),
-  (800, 481), (1280, 481), (640, 640), (700, 701), (896, 896),
+  (800, 480), (1280, 481), (640, 640), (700, 701), (896, 896),
 ]
 
 test "in any window, a banner leaves every square showing, and is wholly in sight with its button" {
@@ -86,6 +86,7 @@ fn expect_in_sight(tab: BrowserTab, parts: Str, width: Int, height: Int) {
 
 fn expect_night_in_sight(tab: BrowserTab, width: Int, height: Int) {
   expect_in_sight(tab, ".briefing h2, .squares button", width, height)
+  expect not tab.bounding_box(css(".picture")).overlaps(tab.bounding_box(css(".briefing")))
 }
 
 fn expect_banner_in_sight(tab: BrowserTab, width: Int, height: Int) {
