@@ -185,8 +185,9 @@ are taken from the table in family.stet, whose numbers are only tested.
   panel, the banner, Nights and opening the page can undo one or start a night. Hints and the animation
   can do none of these. What each press does is only tested: that pointing changes nothing, and that
   Wait and W make just a wait.
-- Choosing the night that you're on leaves the game just as it was, unless it's won, and Nights has no
-  other way to start a night. That each card and row chooses its own night is only tested.
+- Once its bed is ready, choosing the night that you're on leaves the game just as it was, unless it's
+  won. Nights has no other way to start a night. That each card and row chooses its own night is only
+  tested.
 - A score is recorded only for a game that's won, under that night, and as the number of flops that won
   it. Recording keeps the better score, and leaves other nights' alone. That it's recorded in the saved
   scores, that those are read back, and how many stars it earns are only tested.
