@@ -221,3 +221,33 @@ test "random clicks, keys and reloads never break the page" {
   tab.run_random_steps(60)
   expect tab.texts(css("h1")) == ["Everyone on One Mattress"]
 }
+
+test "a hint sends you back to where you left the solution, and goes on from there" {
+  tab = open_game()
+  choose_night(tab, 13)
+  flop(tab, "B1 B3 A1")
+  tab.click("Hint")
+  expect news(tab) == "There's no quick way from here. Undo 1 flop, and ask again."
+  tab.click("Undo")
+  expect news(tab) == "That flop never happened."
+  tab.click("Hint")
+  expect news(tab) == "Flop on the star, at C3. You can be in bed in 3 flops."
+}
+
+test "a hint on the last night keeps a good first flop, and undoes the two after it" {
+  tab = open_game()
+  choose_night(tab, 14)
+  flop(tab, "D1 G1 G5")
+  tab.click("Hint")
+  expect news(tab) == "There's no quick way from here. Undo 2 flops, and ask again."
+}
+
+test "a flop that stirs nobody says so and still counts, and three over par earns one star" {
+  tab = open_game()
+  choose_night(tab, 3)
+  flop(tab, "G5 G5")
+  expect score(tab) == "2 flops Par 2" and news(tab) == "Nobody stirred."
+  flop(tab, "G5 A5 E2")
+  expect tab.name_of(css(".ending .stars")) == "1 of 3 stars"
+  expect tab.texts(css(".ending p")) == ["Settled in 5 flops. It can be done in 2."]
+}

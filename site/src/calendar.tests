@@ -2,8 +2,8 @@
 import test_tabs { BrowserTab, css, wait }
 import ./helpers { at }
 import ./tab {
-  ask_for, choose_night, follow_hints, heading, hinted, kind_rows, news, open_game, open_game_in,
-  play_dealt, score, square, wait_for_bed,
+  ask_for, choose_night, flop, follow_hints, heading, hinted, kind_rows, news, open_game,
+  open_game_in, play_dealt, score, square, wait_for_bed,
 }
 
 with test_tabs
@@ -234,4 +234,26 @@ test "holding Enter on a number doesn't go on to flop on the bed" {
   tab.key_up("enter")
   expect tab.is_focused(square("G5")) and not tab.name_of(square("G5")).contains("bump")
   expect heading(tab) == "Calm 1, 0 flops"
+}
+
+test "choosing a dealt night that has just been won starts it afresh, with its best stars" {
+  tab = open_game()
+  play_dealt(tab, "Calm", 1)
+  flop(tab, "A5 E4")
+  ask_for(tab, "Calm", "1")
+  expect heading(tab) == "Calm 1, 0 flops"
+    and tab.name_of(css(".briefing .stars")) == "3 of 3 stars"
+}
+
+test "a press on a sleeper that ends while the next bed is being made is still refused by name" {
+  tab = open_game()
+  tab.hover(square("C1"))
+  tab.pointer_down()
+  tab.press("n")
+  tab.press_in("Rowdy number", "enter")
+  tab.pointer_up()
+  expect tab.is_visible("Making the bed…")
+  wait_for_bed(tab)
+  expect heading(tab) == "Rowdy 1, 0 flops"
+    and news(tab) == "That's Dad! Flop onto an empty square."
 }

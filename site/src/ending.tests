@@ -1,6 +1,6 @@
 import test_tabs { BrowserTab, css, wait }
 import ./nights { nights }
-import ./tab { choose_night, flop, goals, open_game, score, square }
+import ./tab { choose_night, flop, goals, news, open_game, score, square }
 
 with test_tabs
 
@@ -115,4 +115,13 @@ test "the whole fortnight can be played through" {
   tab.click("See your fortnight")
   expect tab.texts(css(".total"))
     == ["42 of 42 stars. You've slept through every night. Time to buy a bigger bed."]
+}
+
+test "when two wake at once, both are named and only the heavier complains" {
+  tab = open_game()
+  flop(tab, "D1 F2")
+  expect ending(tab) == ["You woke Mum and Pip!", "“Do you have any idea what time it is?”"]
+  expect goals(tab)[2] == "Mum and Pip woke up"
+  tab.click("Hint")
+  expect news(tab) == "There's no quick way from here. Undo 2 flops, and ask again."
 }

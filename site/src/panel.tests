@@ -210,3 +210,14 @@ test "all four buttons can be read in one row, and a single tap on Wait is a wai
   tab.tap("Wait")
   expect score(tab) == "1 flop Par 2"
 }
+
+test "a wait on night 13 counts toward the score, so the win is one over par" {
+  tab = open_game()
+  choose_night(tab, 13)
+  flop(tab, "B1 B3 C3")
+  click_wait(tab)
+  expect score(tab) == "4 flops Par 5" and news(tab) == "Rolled: Pip."
+  flop(tab, "A5 A3")
+  expect stars(tab) == "2 of 3 stars"
+  expect tab.texts(css(".ending p")) == ["Settled in 6 flops. It can be done in 5."]
+}

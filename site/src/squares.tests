@@ -183,3 +183,15 @@ test "holding Enter down is one flop" {
   tab.key_up("enter")
   expect score(tab) == "1 flop Par 1"
 }
+
+test "each tap on a sleeper is refused, and an earlier first tap has to be made again" {
+  tab = open_game()
+  tab.tap(square("A5"))
+  for _ in 0..2 {
+    tab.tap(square("C1"))
+    expect news(tab) == "That's Dad! Flop onto an empty square."
+  }
+
+  tab.tap(square("A5"))
+  expect news(tab) == "Tap A5 again to flop there." and score(tab) == "0 flops Par 1"
+}
