@@ -1,5 +1,5 @@
-import test_tabs { BrowserTab, TestColor, becomes_true, css, wait }
-import ./tab { choose_night, flop, goals, news, open_game, painted, score, square }
+import test_tabs { TestColor, becomes_true, css, wait }
+import ./tab { choose_night, flop_on, goals, news, open_game, painted, score, square, stars_won }
 
 with test_tabs
 
@@ -18,7 +18,7 @@ test "each square says what's on it" {
 
 test "a flop bumps, bounces and rolls the family, and says so" {
   tab = open_game()
-  flop(tab, "D2")
+  flop_on(tab, "D2")
 
   // Pip flies into Otis, so he is bumped too.
   expect news(tab)
@@ -43,14 +43,14 @@ test "the news says whom the blanket spared, after who was bumped" {
 
 test "a flop onto a sleeper is refused, and isn't counted" {
   tab = open_game()
-  flop(tab, "C1")
+  flop_on(tab, "C1")
   expect news(tab) == "That's Dad! Flop onto an empty square."
   expect score(tab) == "0 flops Par 1" and tab.is_disabled("Undo")
 }
 
 test "Undo takes back one flop, and Restart all of them" {
   tab = open_game()
-  flop(tab, "C5 C5")
+  flop_on(tab, "C5 C5")
   expect tab.name_of(square("E5")).contains("Ivy with 4 bumps left")
   tab.click("Undo")
   expect score(tab) == "1 flop Par 1"
@@ -105,18 +105,18 @@ test "a hint puts a star on the square that it names, until the next flop" {
   wait(1s)
   expect news(tab) == "Flop on the star, at A3. You can be in bed in 2 flops."
   expect painted(tab, 97.0, 370.0) == TestColor { r: 255, g: 201, b: 60, a: 255 }
-  flop(tab, "A3")
+  flop_on(tab, "A3")
   expect painted(tab, 97.0, 370.0).r < 230
   tab.click("Hint")
   expect news(tab) == "Flop on the star, at E2. That will do it."
-  flop(tab, "E2")
+  flop_on(tab, "E2")
   expect tab.is_disabled("Hint")
 }
 
 test "a hint says how far to go back from a dead end" {
   tab = open_game()
   choose_night(tab, 2)
-  flop(tab, "G5 G5")
+  flop_on(tab, "G5 G5")
   tab.click("Hint")
   expect news(tab) == "There's no quick way from here. Undo 2 flops, and ask again."
 }
@@ -135,7 +135,7 @@ test "a hint finds a win in four flops, though that's over par, and following it
     tab.click(square(name))
   }
 
-  expect score(tab) == "5 flops Par 4" and tab.name_of(css(".ending .stars")) == "2 of 3 stars"
+  expect score(tab) == "5 flops Par 4" and stars_won(tab) == "2 of 3 stars"
 }
 
 test "a hint goes on from G5 on the ninth night, but not from G1 on the twelfth" {
@@ -162,7 +162,7 @@ test "the family is listed in the order that they roll, and pointing at one pick
 
 test "the shortcuts do what the help says, and rest while it's open" {
   tab = open_game()
-  flop(tab, "A5 A5 A5")
+  flop_on(tab, "A5 A5 A5")
   tab.press("?")
   expect tab.is_visible("Restart the night")
   tab.press("r")
@@ -225,7 +225,7 @@ test "random clicks, keys and reloads never break the page" {
 test "a hint sends you back to where you left the solution, and goes on from there" {
   tab = open_game()
   choose_night(tab, 13)
-  flop(tab, "B1 B3 A1")
+  flop_on(tab, "B1 B3 A1")
   tab.click("Hint")
   expect news(tab) == "There's no quick way from here. Undo 1 flop, and ask again."
   tab.click("Undo")
@@ -237,7 +237,7 @@ test "a hint sends you back to where you left the solution, and goes on from the
 test "a hint on the last night keeps a good first flop, and undoes the two after it" {
   tab = open_game()
   choose_night(tab, 14)
-  flop(tab, "D1 G1 G5")
+  flop_on(tab, "D1 G1 G5")
   tab.click("Hint")
   expect news(tab) == "There's no quick way from here. Undo 2 flops, and ask again."
 }
@@ -245,9 +245,9 @@ test "a hint on the last night keeps a good first flop, and undoes the two after
 test "a flop that stirs nobody says so and still counts, and three over par earns one star" {
   tab = open_game()
   choose_night(tab, 3)
-  flop(tab, "G5 G5")
+  flop_on(tab, "G5 G5")
   expect score(tab) == "2 flops Par 2" and news(tab) == "Nobody stirred."
-  flop(tab, "G5 A5 E2")
-  expect tab.name_of(css(".ending .stars")) == "1 of 3 stars"
+  flop_on(tab, "G5 A5 E2")
+  expect stars_won(tab) == "1 of 3 stars"
   expect tab.texts(css(".ending p")) == ["Settled in 5 flops. It can be done in 2."]
 }

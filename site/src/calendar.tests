@@ -2,8 +2,8 @@
 import test_tabs { BrowserTab, css, wait }
 import ./helpers { at }
 import ./tab {
-  ask_for, choose_night, flop, follow_hints, heading, hinted, kind_rows, news, open_game,
-  open_game_in, play_dealt, score, square, wait_for_bed,
+  ask_for, choose_night, flop_on, follow_hints, heading, hinted, kind_rows, news, open_game,
+  open_game_in, play_dealt, score, square, stars_won, wait_for_bed,
 }
 
 with test_tabs
@@ -22,7 +22,7 @@ test "Restless 1 is won by the hints, leads to Restless 2, and counts apart from
   tab.click("Hint")
   expect news(tab).ends_with("You can be in bed in 3 flops.")
   follow_hints(tab, 3)
-  expect tab.name_of(css(".ending .stars")) == "3 of 3 stars"
+  expect stars_won(tab) == "3 of 3 stars"
   tab.click("Next night")
   wait_for_bed(tab)
   expect heading(tab) == "Restless 2, 0 flops"
@@ -173,7 +173,7 @@ test "Rowdy 12 can be chosen and won by keyboard alone" {
     cursor = goal
   }
 
-  expect tab.name_of(css(".ending .stars")) == "3 of 3 stars"
+  expect stars_won(tab) == "3 of 3 stars"
   tab.press("enter")
   wait_for_bed(tab)
   expect heading(tab) == "Rowdy 13, 0 flops" and tab.is_focused(square(cursor.name()))
@@ -209,7 +209,7 @@ test "Rowdy 12 can be chosen and won by touch, with room for everything on a pho
     for _ in 0..2 { tab.tap(target) }
   }
 
-  expect tab.name_of(css(".ending .stars")) == "3 of 3 stars"
+  expect stars_won(tab) == "3 of 3 stars"
   expect_room_for(
     tab,
     ".briefing h2, .dealt > *, .squares [tabindex='0'], .ending, .controls",
@@ -239,7 +239,7 @@ test "holding Enter on a number doesn't go on to flop on the bed" {
 test "choosing a dealt night that has just been won starts it afresh, with its best stars" {
   tab = open_game()
   play_dealt(tab, "Calm", 1)
-  flop(tab, "A5 E4")
+  flop_on(tab, "A5 E4")
   ask_for(tab, "Calm", "1")
   expect heading(tab) == "Calm 1, 0 flops"
     and tab.name_of(css(".briefing .stars")) == "3 of 3 stars"

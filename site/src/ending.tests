@@ -1,6 +1,6 @@
 import test_tabs { BrowserTab, css, wait }
 import ./nights { nights }
-import ./tab { choose_night, flop, goals, news, open_game, score, square }
+import ./tab { choose_night, flop_on, goals, news, open_game, score, square, stars_won }
 
 with test_tabs
 
@@ -12,7 +12,7 @@ test "a win at par earns three stars once the bed is still, and leads to the nex
   expect not tab.is_visible(css(".ending"))
   wait(6s)
   expect ending(tab) == ["Good night, everyone", "Settled in 1 flop. It can't be done in fewer."]
-  expect tab.name_of(css(".ending .stars")) == "3 of 3 stars"
+  expect stars_won(tab) == "3 of 3 stars"
   tab.press("enter")
   expect tab.is_visible("Night 2 of 14")
     and tab.is_disabled("Undo")
@@ -21,17 +21,17 @@ test "a win at par earns three stars once the bed is still, and leads to the nex
 
 test "a slower win earns fewer stars, and the bed takes no more flops" {
   tab = open_game()
-  flop(tab, "A5 C3 D2 A5")
+  flop_on(tab, "A5 C3 D2 A5")
   expect ending(tab) == ["Good night, everyone", "Settled in 3 flops. It can be done in 1."]
-  expect tab.name_of(css(".ending .stars")) == "2 of 3 stars"
+  expect stars_won(tab) == "2 of 3 stars"
 }
 
 test "Mum wakes on her second bump, and that can be taken back" {
   tab = open_game()
   choose_night(tab, 2)
-  flop(tab, "G5")
+  flop_on(tab, "G5")
   expect tab.name_of(square("F5")).contains("Mum with 1 bump left") and ending(tab).is_empty()
-  flop(tab, "G5")
+  flop_on(tab, "G5")
   expect ending(tab) == ["You woke Mum!", "“Do you have any idea what time it is?”"]
   expect goals(tab)[2] == "Mum woke up"
   tab.click("Take it back")
@@ -40,9 +40,9 @@ test "Mum wakes on her second bump, and that can be taken back" {
 
 test "the best score is kept, and the page opens at the first night that isn't won" {
   tab = open_game()
-  flop(tab, "D2")
+  flop_on(tab, "D2")
   tab.click("Restart")
-  flop(tab, "A5 C3 D2")
+  flop_on(tab, "A5 C3 D2")
   tab.reload()
   expect tab.is_visible("Night 2 of 14")
   tab.click("Nights")
@@ -55,12 +55,11 @@ fn saved_scores(tab: BrowserTab) -> Text? { tab.stored(:local, "mattress-scores"
 
 test "nothing is saved until a night is won, and then only the flops that weren't taken back" {
   tab = open_game()
-  tab.set_reduced_motion(true)
   choose_night(tab, 2)
-  for name in ["G5", "G5"] { tab.click(square(name)) }
+  flop_on(tab, "G5 G5", at_once: true)
   expect tab.is_visible("You woke Mum!") and saved_scores(tab) is none
   choose_night(tab, 1)
-  for name in ["A5", "C3", "A5"] { tab.click(square(name)) }
+  flop_on(tab, "A5 C3 A5", at_once: true)
   tab.click("Undo")
   expect saved_scores(tab) is none
   tab.click(square("D2"))
@@ -95,7 +94,7 @@ test "saved scores that can't be read don't stop the game" {
 
 test "choosing the night that's being played keeps its flops, and another starts afresh" {
   tab = open_game()
-  flop(tab, "A5")
+  flop_on(tab, "A5")
   choose_night(tab, 1)
   expect score(tab) == "1 flop Par 1"
   choose_night(tab, 4)
@@ -106,10 +105,9 @@ test "choosing the night that's being played keeps its flops, and another starts
 test "the whole fortnight can be played through" {
   set_time_limit(120s)
   tab = open_game()
-  tab.set_reduced_motion(true)
   for index, night in nights {
     if index > 0 { tab.click("Next night") }
-    for name in night.solution.words() { tab.click(square(name)) }
+    flop_on(tab, night.solution, at_once: true)
   }
 
   tab.click("See your fortnight")
@@ -119,7 +117,7 @@ test "the whole fortnight can be played through" {
 
 test "when two wake at once, both are named and only the heavier complains" {
   tab = open_game()
-  flop(tab, "D1 F2")
+  flop_on(tab, "D1 F2")
   expect ending(tab) == ["You woke Mum and Pip!", "“Do you have any idea what time it is?”"]
   expect goals(tab)[2] == "Mum and Pip woke up"
   tab.click("Hint")

@@ -13,10 +13,10 @@ test "following the hints wins any night, after any flops, as soon as they promi
   choices = all_flops()
   var game = Game(:fortnight(Int(night) % nights.size))
   for number in flops { _ = game.flop(choices[Int(number) % choices.size]) }
-  follow_hints(game)
+  expect_hints_to_win(game)
 }
 
-fn follow_hints(take game: Game) {
+fn expect_hints_to_win(take game: Game) {
   if game.bed.outcome() == :settled { return }
   if hint_for(game) is :go_back(count) {
     for _ in 0..count { expect game.take_back() }
@@ -76,7 +76,7 @@ test "after any first flop on any night, following the hints wins just when they
   night = each(0..nights.size)
   for first in all_flops() {
     var game = Game(:fortnight(night))
-    if game.flop(first) is not none { follow_hints(game) }
+    if game.flop(first) is not none { expect_hints_to_win(game) }
   }
 }
 
@@ -87,6 +87,6 @@ test "on a dealt night too, hints keep to par where they can, and win after any 
   expect check_hints(start, start.puzzle.par(), edit known)
   for first in all_flops() {
     var game = copy start
-    if game.flop(first) is not none { follow_hints(game) }
+    if game.flop(first) is not none { expect_hints_to_win(game) }
   }
 }

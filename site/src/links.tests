@@ -1,11 +1,12 @@
 import json
-import test_tabs { BrowserTab, css, open_blank_tab, open_tab, wait }
+import test_tabs { BrowserTab, css, open_blank_tab, wait }
 import ./bookmark { Bookmark }
 import ./dealer { Dealt, described }
 import ./grid
 import ./turn
 import ./tab {
-  choose_night, follow_hints, heading, news, open_game, play_dealt, reload, square, wait_for_bed,
+  choose_night, follow_hints, heading, news, open_game, play_dealt, reload, square, squares_in,
+  wait_for_bed,
 }
 
 with test_tabs
@@ -13,10 +14,6 @@ with test_tabs
 fn open_link(tab: BrowserTab, name: Str) {
   tab.visit("/?night={name}")
   wait_for_bed(tab)
-}
-
-fn squares_in(tab: BrowserTab) -> List<Text> {
-  grid.all_squares().map(place => tab.name_of(square(place.name())))
 }
 
 fn squares_of(deal: Deal) -> List<Text> { described(Dealt(deal).layout.bed) }

@@ -1,7 +1,7 @@
 import ./family { Member }
+import ./helpers { bed_after }
 import ./night { stars_for }
 import ./search { shortest_route }
-import ./turn { flop_onto }
 
 test "the whole family is asleep in every night's bed, and your pillow is at the headboard" {
   bed = nights[each(0..nights.size)].bed()
@@ -12,13 +12,8 @@ test "the whole family is asleep in every night's bed, and your pillow is at the
 
 test "every night's solution wins it" {
   night = nights[each(0..nights.size)]
-  var bed = night.bed()
-  for square in night.route() {
-    turn = flop_onto(bed, square) else panic("the flop was refused")
-    bed = turn.after()
-  }
-
-  expect bed.outcome() == :settled
+  names = night.route().map(square => square.name()).join(" ")
+  expect bed_after(night.bed(), names).outcome() == :settled
 }
 
 test "no night can be won in fewer flops than its par" {

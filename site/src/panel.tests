@@ -1,21 +1,13 @@
 // These play with the Wait button and its key.
-import test_tabs { BrowserTab, becomes_true, css, open_blank_tab, wait }
-import ./grid
+import test_tabs { BrowserTab, becomes_true, css, wait }
 import ./tab {
-  ask_for, choose_night, click_wait, flop, goals, heading, news, open_game, play_dealt, score,
-  square, wait_for_bed,
+  ask_for, choose_night, click_wait, flop_on, goals, heading, news, open_game, open_game_in,
+  play_dealt, score, square, squares_in, stars_won, wait_for_bed,
 }
 
 with test_tabs
 
-// What each square says, in reading order.
-fn bed_in(tab: BrowserTab) -> List<Text> {
-  grid.all_squares().map(place => tab.name_of(square(place.name())))
-}
-
 fn says(tab: BrowserTab, name: Str, text: Str) -> Bool { tab.name_of(square(name)).contains(text) }
-
-fn stars(tab: BrowserTab) -> Text { tab.name_of(css(".ending .stars")) }
 
 test "on night 5, a wait rolls four sleepers, bumps nobody, and is the first flop of a win at par" {
   tab = open_game()
@@ -29,63 +21,63 @@ test "on night 5, a wait rolls four sleepers, bumps nobody, and is the first flo
     expect says(tab, name, text)
   }
 
-  expect bed_in(tab).filter(it => it.ends_with("blanket")).map(it => Text(it[..2]))
+  expect squares_in(tab).filter(it => it.ends_with("blanket")).map(it => Text(it[..2]))
     == ["D1", "E1", "F1", "D2", "E2", "F2"]
-  flop(tab, "C2")
-  expect stars(tab) == "3 of 3 stars" and tab.has_text(css(".ending"), "Settled in 2 flops.")
+  flop_on(tab, "C2")
+  expect stars_won(tab) == "3 of 3 stars" and tab.has_text(css(".ending"), "Settled in 2 flops.")
 }
 
 test "W wins night 7, and then does nothing" {
   tab = open_game()
   choose_night(tab, 7)
-  flop(tab, "C3")
+  flop_on(tab, "C3")
   for _ in 0..2 {
     tab.press("w")
     wait(6s)
     expect news(tab) == "Rolled: Biscuit and Crumpet." and score(tab) == "2 flops Par 2"
-    expect stars(tab) == "3 of 3 stars" and tab.is_disabled("Wait")
+    expect stars_won(tab) == "3 of 3 stars" and tab.is_disabled("Wait")
   }
 
-  expect bed_in(tab).any(it => it.contains("Crumpet with 1 bump left"))
+  expect squares_in(tab).any(it => it.contains("Crumpet with 1 bump left"))
   expect tab.stored(:local, "mattress-scores") == `{"best":{"Tucked in":2}}`
 }
 
 test "a wait in which nobody would roll says so, and isn't counted" {
   tab = open_game()
   choose_night(tab, 3)
-  first = bed_in(tab)
+  first = squares_in(tab)
   click_wait(tab)
   expect news(tab) == "Rolled: Otis, Pip and Crumpet."
-  rolled = bed_in(tab)
+  rolled = squares_in(tab)
   click_wait(tab)
   expect news(tab) == "Nobody would roll."
-    and bed_in(tab) == rolled
+    and squares_in(tab) == rolled
     and score(tab) == "1 flop Par 2"
   tab.click("Undo")
-  expect bed_in(tab) == first and score(tab) == "0 flops Par 2"
+  expect squares_in(tab) == first and score(tab) == "0 flops Par 2"
 }
 
 test "a wait that would be a shortcut says so, and isn't counted" {
   tab = open_game()
   play_dealt(tab, "Calm", 209)
-  first = bed_in(tab)
+  first = squares_in(tab)
   click_wait(tab)
   expect news(tab) == "Every empty square is beside someone, and a wait here would be a shortcut."
-  expect bed_in(tab) == first and heading(tab) == "Calm 209, 0 flops"
+  expect squares_in(tab) == first and heading(tab) == "Calm 209, 0 flops"
 }
 
 test "a reload keeps a wait, which can then be undone and made again" {
   tab = open_game()
   choose_night(tab, 12)
-  flop(tab, "A3 F5")
+  flop_on(tab, "A3 F5")
   click_wait(tab)
   tab.reload()
   expect score(tab) == "3 flops Par 4" and says(tab, "C3", "Pip") and says(tab, "E3", "Crumpet")
   tab.click("Undo")
   expect score(tab) == "2 flops Par 4" and says(tab, "C4", "Pip") and says(tab, "E2", "Crumpet")
   click_wait(tab)
-  flop(tab, "D2")
-  expect stars(tab) == "3 of 3 stars"
+  flop_on(tab, "D2")
+  expect stars_won(tab) == "3 of 3 stars"
 }
 
 test "holding W waits once, and W rests while Nights is open" {
@@ -126,7 +118,7 @@ test "a double click on Wait is one wait, and so is holding Enter on it" {
 test "nobody can wait once Mum has woken, until that's taken back" {
   tab = open_game()
   choose_night(tab, 8)
-  flop(tab, "B1")
+  flop_on(tab, "B1")
   told = news(tab)
   tab.press("w")
   expect tab.is_disabled("Wait") and score(tab) == "1 flop Par 3" and news(tab) == told
@@ -147,7 +139,7 @@ test "while the bed is moving, Wait only hurries it along, even if the night is 
 test "the goals keep time with a wait's rolls" {
   tab = open_game()
   choose_night(tab, 7)
-  flop(tab, "C3")
+  flop_on(tab, "C3")
   tab.click("Wait")
   expect goals(tab)[0] == "5 of 7 heads on pillows" and not tab.is_visible(css(".ending"))
   expect becomes_true(2s, () => goals(tab)[0] == "6 of 7 heads on pillows")
@@ -193,10 +185,7 @@ test "a press on Wait that begins while the bed is being made is no wait, howeve
 
 test "all four buttons can be read in one row, and a single tap on Wait is a wait" {
   (width, height) = each((390, 800), (320, 640), (1280, 800))
-  tab = open_blank_tab()
-  tab.add_touch_screen()
-  tab.resize(width, height)
-  tab.visit("/")
+  tab = open_game_in(width, height, has_touch: true)
   choose_night(tab, 5)
   expect tab.texts(css(".buttons button")) == ["Undo", "Restart", "Hint", "Wait"]
   (panel, buttons) =
@@ -214,10 +203,10 @@ test "all four buttons can be read in one row, and a single tap on Wait is a wai
 test "a wait on night 13 counts toward the score, so the win is one over par" {
   tab = open_game()
   choose_night(tab, 13)
-  flop(tab, "B1 B3 C3")
+  flop_on(tab, "B1 B3 C3")
   click_wait(tab)
   expect score(tab) == "4 flops Par 5" and news(tab) == "Rolled: Pip."
-  flop(tab, "A5 A3")
-  expect stars(tab) == "2 of 3 stars"
+  flop_on(tab, "A5 A3")
+  expect stars_won(tab) == "2 of 3 stars"
   expect tab.texts(css(".ending p")) == ["Settled in 6 flops. It can be done in 5."]
 }

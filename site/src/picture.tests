@@ -3,13 +3,13 @@ import test_tabs { BrowserTab, css, wait }
 import ./bed { Bed }
 import ./deal { Deal }
 import ./dealer { Dealt }
-import ./game { Game }
 import ./grid { Direction }
-import ./helpers
+import ./helpers { bed_after }
 import ./nights { nights }
 import ./surface { middle_of, mix, surface_of }
 import ./tab {
-  choose_night, click_wait, flop, news, open_game, open_game_in, painted, play_dealt, score, square,
+  choose_night, click_wait, flop_on, news, open_game, open_game_in, painted, play_dealt, score,
+  square, stars_won,
 }
 import ./turn { wait_on }
 
@@ -60,7 +60,7 @@ test "the cat is painted where a flop leaves her" {
   wait(1s)
   expect has_color(tab, 104.0, 270, 300, cat_coat)
 
-  flop(tab, "A5")
+  flop_on(tab, "A5")
   expect not has_color(tab, 104.0, 270, 300, cat_coat) and has_color(tab, 210.0, 280, 315, cat_coat)
 }
 
@@ -71,7 +71,7 @@ test "the blanket is painted where the rolls drag it" {
   expect is_blanketed(tab, 94.0, 465.0) and not is_blanketed(tab, 94.0, 290.0)
 
   // There are four rolls up the bed, and the blanket has room for three.
-  flop(tab, "A2")
+  flop_on(tab, "A2")
   expect not is_blanketed(tab, 94.0, 465.0) and is_blanketed(tab, 196.0, 280.0)
 }
 
@@ -131,7 +131,7 @@ test "a forecast warns of a flop that would wake someone" {
 
 test "on a phone, the warning that Pip would wake doesn't hide the number above Dad" {
   tab = open_game_in(390, 640, pixel_ratio: 2.0)
-  flop(tab, "F2")
+  flop_on(tab, "F2")
   expect has_color(tab, 339.0, 144, 154, ink)
   tab.hover(square("D2"))
   wait(1s)
@@ -143,7 +143,7 @@ test "the number above Mum turns red when one more bump would wake her" {
   choose_night(tab, 2)
   wait(1s)
   expect not has_color(tab, 622.0, 505, 540, warning)
-  flop(tab, "G5")
+  flop_on(tab, "G5")
   expect has_color(tab, 622.0, 505, 540, warning)
 }
 
@@ -151,7 +151,7 @@ test "the lights go down when the night is won, and come up again on Undo" {
   tab = open_game()
   wait(1s)
   lit = painted(tab, 94.0, 561.0).g
-  flop(tab, "D2")
+  flop_on(tab, "D2")
   expect painted(tab, 94.0, 561.0).g < lit - 50
   tab.click("Undo")
   wait(1s)
@@ -197,7 +197,7 @@ test "the number above Mum goes from a 2 to a thinner 1 when she's bumped" {
   choose_night(tab, 2)
   wait(1s)
   two = white_area(tab, 630, 528)
-  flop(tab, "G5")
+  flop_on(tab, "G5")
   expect 0 < white_area(tab, 630, 528) < two - 3
 }
 
@@ -217,8 +217,8 @@ test "your pillow is the gold one" {
 
 // Whether a burst shows between the middles of two squares, with an orange arrow into it from the
 // first one's side and none from the other's.
-fn shows_hit(tab: BrowserTab, game: Game, from: Str, to: Str) -> Bool {
-  sheet = surface_of(game.bed)
+fn shows_hit(tab: BrowserTab, bed: Bed, from: Str, to: Str) -> Bool {
+  sheet = surface_of(bed)
   (start, end) = (helpers.at(from), helpers.at(to))
   (tail, tip) = (sheet.at(middle_of(start)), sheet.at(middle_of(end)))
   aside = if (end.column - start.column) * (end.row - start.row) < 0 { 17.0 } else { 0.0 }
@@ -238,28 +238,16 @@ test "on the last night, the forecast for D3 shows that Biscuit hits Mum" {
   choose_night(tab, 14)
   tab.hover(square("B3"))
   wait(1s)
-  expect not shows_hit(tab, Game(:fortnight(13)), "C2", "B1")
+  expect not shows_hit(tab, nights[13].bed(), "C2", "B1")
   tab.hover(square("D3"))
   wait(1s)
-  expect shows_hit(tab, Game(:fortnight(13)), "C2", "B1")
-    and not shows_hit(tab, Game(:fortnight(13)), "B1", "C2")
-}
-
-// Makes these flops on a night that has just begun, and returns the game that the page should have.
-fn play_flops(tab: BrowserTab, night: Int, flops: Str) -> Game {
-  var game = Game(:fortnight(night - 1))
-  for name in flops.words() {
-    tab.click(square(name))
-    _ = game.flop(:onto(helpers.at(name)))
-  }
-
-  game
+  expect shows_hit(tab, nights[13].bed(), "C2", "B1")
+    and not shows_hit(tab, nights[13].bed(), "B1", "C2")
 }
 
 test "a hit is marked in each direction, from where the flight ends" {
   set_time_limit(120s)
   tab = open_game_in(each(390, 1280), 800, pixel_ratio: 2.0)
-  tab.set_reduced_motion(true)
   for (night, flops, aim, from, to) in [
     (1, "", "D2", "F2", "G2"), (1, "", "F2", "D2", "C2"), (1, "", "C3", "C2", "C1"),
     (2, "B1", "B3", "B4", "B5"), (1, "B1", "A3", "B2", "C1"), (1, "F1", "A1", "B2", "C3"),
@@ -267,21 +255,21 @@ test "a hit is marked in each direction, from where the flight ends" {
   ] {
     choose_night(tab, night)
     tab.press("r")
-    game = play_flops(tab, night, flops)
+    flop_on(tab, flops, at_once: true)
     tab.hover(square(aim))
     wait(400ms)
-    expect shows_hit(tab, game, from, to)
+    expect shows_hit(tab, bed_after(nights[night - 1].bed(), flops), from, to)
   }
 }
 
 test "the blanket doesn't dim the word YOU, on your pillow or below it" {
   tab = open_game_in(each(390, 1280), 800, pixel_ratio: 2.0)
-  tab.set_reduced_motion(true)
 
   // F1 drags the first night's blanket over D1, and the last night's starts on E2.
   (night, flops, name) = each((1, "F1", "D1"), (14, "", "E2"))
   choose_night(tab, night)
-  bed = play_flops(tab, night, flops).bed
+  flop_on(tab, flops, at_once: true)
+  bed = bed_after(nights[night - 1].bed(), flops)
   expect bed.blanket.covers(helpers.at(name))
   tab.hover(css("h1"))
   wait(400ms)
@@ -302,17 +290,16 @@ test "on Restless 11, pointing at Wait forecasts the cat's roll alone, and a hin
   set_time_limit(120s)
   tab = open_game()
   play_dealt(tab, "Restless", 11)
-  flop(tab, "E5")
-  var game = Game(:dealt(Dealt(Deal { kind: :restless, number: 11 })))
-  _ = game.flop(:onto(helpers.at("E5")))
-  expect not shows_roll(tab, game.bed, "A4", "B4")
+  flop_on(tab, "E5")
+  bed = bed_after(Dealt(Deal { kind: :restless, number: 11 }).layout.bed, "E5")
+  expect not shows_roll(tab, bed, "A4", "B4")
   tab.hover("Wait")
   wait(1s)
   var arrows = List<Text>()
-  for sleeper in game.bed.sleepers {
+  for sleeper in bed.sleepers {
     for next in Direction.all.filter_map(way => sleeper.square.toward(way)) {
       (from, to) = (sleeper.square.name(), next.name())
-      if shows_roll(tab, game.bed, from, to) { arrows.push("{sleeper.who.label} {from} {to}") }
+      if shows_roll(tab, bed, from, to) { arrows.push("{sleeper.who.label} {from} {to}") }
     }
   }
 
@@ -320,8 +307,8 @@ test "on Restless 11, pointing at Wait forecasts the cat's roll alone, and a hin
   click_wait(tab)
   tab.click("Hint")
   expect news(tab) == "Flop on the star, at B3. That will do it."
-  flop(tab, "B3")
-  expect tab.name_of(css(".ending .stars")) == "3 of 3 stars"
+  flop_on(tab, "B3")
+  expect stars_won(tab) == "3 of 3 stars"
 }
 
 test "Wait's forecast comes with the pointer or the focus, and goes with them" {

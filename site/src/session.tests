@@ -7,8 +7,8 @@ import ./dealer { Dealt }
 import ./grid
 import ./nights { nights }
 import ./tab {
-  ask_for, choose_night, follow_hints, heading, kind_rows, open_game, open_game_in, play_dealt,
-  reload, score, square,
+  ask_for, choose_night, flop_on, follow_hints, heading, kind_rows, open_game, open_game_in,
+  play_dealt, reload, score, square, stars_won,
 }
 import ./turn { flop_onto, wait_on }
 import ./words
@@ -83,16 +83,10 @@ test "only a flop, an undo or starting a night changes the bed, as in a plain st
 
 fn night_and_score(tab: BrowserTab) -> Text { tab.texts(css(".eyebrow, .score strong")).join(", ") }
 
-// Each flop plays at once.
-fn flop_at_once(tab: BrowserTab, names: Str) {
-  tab.set_reduced_motion(true)
-  for name in names.words() { tab.click(square(name)) }
-}
-
 test "a reload keeps the night and its flops, which can still be undone, until it's won" {
   tab = open_game()
   choose_night(tab, 13)
-  flop_at_once(tab, "B1 B3")
+  flop_on(tab, "B1 B3", at_once: true)
   tab.reload()
   expect night_and_score(tab) == "Night 13 of 14, 2 flops"
   expect tab.name_of(square("D5")).contains("Biscuit with 2 bumps left")
@@ -101,8 +95,8 @@ test "a reload keeps the night and its flops, which can still be undone, until i
   tab.reload()
   expect night_and_score(tab) == "Night 13 of 14, 1 flop"
   expect tab.name_of(square("C4")).contains("Biscuit with 3 bumps left")
-  flop_at_once(tab, "B3 C3 A5 A3")
-  expect tab.name_of(css(".ending .stars")) == "3 of 3 stars"
+  flop_on(tab, "B3 C3 A5 A3", at_once: true)
+  expect stars_won(tab) == "3 of 3 stars"
   tab.reload()
   expect night_and_score(tab) == "Night 1 of 14, 0 flops"
   tab.click("Nights")
@@ -112,7 +106,7 @@ test "a reload keeps the night and its flops, which can still be undone, until i
 test "a reload keeps a night on which someone has woken" {
   tab = open_game()
   choose_night(tab, 2)
-  flop_at_once(tab, "G5 G5")
+  flop_on(tab, "G5 G5", at_once: true)
   tab.reload()
   expect tab.is_visible("You woke Mum!")
   tab.click("Take it back")
@@ -122,7 +116,7 @@ test "a reload keeps a night on which someone has woken" {
 test "choosing the night on which someone has woken keeps its flops, as a reload does" {
   tab = open_game()
   choose_night(tab, 14)
-  flop_at_once(tab, "D1 C5 D2 C1")
+  flop_on(tab, "D1 C5 D2 C1", at_once: true)
   choose_night(tab, 14)
   expect heading(tab) == "The thunderstorm, 4 flops" and tab.is_visible("You woke Mum!")
   tab.reload()
@@ -134,11 +128,11 @@ test "choosing the night on which someone has woken keeps its flops, as a reload
 test "so does choosing a dealt one, but a night that's won starts afresh and keeps its stars" {
   tab = open_game()
   play_dealt(tab, "Rowdy", 1)
-  flop_at_once(tab, "E4")
+  flop_on(tab, "E4", at_once: true)
   play_dealt(tab, "Rowdy", 1)
   expect heading(tab) == "Rowdy 1, 1 flop" and tab.is_visible("You woke Pip!")
   choose_night(tab, 1)
-  flop_at_once(tab, "D2")
+  flop_on(tab, "D2", at_once: true)
   choose_night(tab, 1)
   expect heading(tab) == "Lights out, 0 flops"
   tab.click("Nights")
@@ -152,9 +146,9 @@ fn kept(night: Str, column: Int, row: Int) -> Text {
 test "a kept night that can't be read, or that the rules refuse, is dropped and costs no stars" {
   set_time_limit(120s)
   tab = open_game()
-  flop_at_once(tab, "D2")
+  flop_on(tab, "D2", at_once: true)
   choose_night(tab, 13)
-  flop_at_once(tab, "B1")
+  flop_on(tab, "B1", at_once: true)
   expect tab.stored(:local, "mattress-night") == kept("Too much cake", 1, 0)
 
   // Dad lies on C2, there's no column H, and A2 wins the second night without having been played.
@@ -180,15 +174,15 @@ test "with two tabs, each goes on with its own night, and the latest change is k
   set_time_limit(120s)
   (first, second) = (open_game(), open_game())
   choose_night(first, 13)
-  flop_at_once(first, "B1")
+  flop_on(first, "B1", at_once: true)
   choose_night(second, 4)
   expect reopened() == "Night 4 of 14, 0 flops"
-  flop_at_once(first, "B3")
+  flop_on(first, "B3", at_once: true)
   expect reopened() == "Night 13 of 14, 2 flops"
 
   // None of these changes the second tab's game.
   for key in ["u", "r", "h"] { second.press(key) }
-  flop_at_once(second, "A1")
+  flop_on(second, "A1", at_once: true)
   expect night_and_score(second) == "Night 4 of 14, 0 flops"
   expect reopened() == "Night 13 of 14, 2 flops"
 
@@ -209,7 +203,7 @@ fn reopened() -> Text {
 test "the game goes on when the browser has no room to keep it" {
   tab = open_game()
   tab.set_storage_full(true)
-  flop_at_once(tab, "A5 A5")
+  flop_on(tab, "A5 A5", at_once: true)
   tab.click("Undo")
   expect night_and_score(tab) == "Night 1 of 14, 1 flop"
 }

@@ -1,8 +1,8 @@
 // These try the picture in windows of different sizes.
-import test_tabs { BrowserTab, TestColor, css, open_blank_tab, wait }
+import test_tabs { BrowserTab, TestColor, css, wait }
 import ./tab {
-  choose_night, flop, follow_hints, heading, open_game, open_game_in, painted, play_dealt, reload,
-  square, wait_for_bed,
+  choose_night, flop_on, follow_hints, heading, open_game, open_game_in, painted, play_dealt,
+  reload, square, wait_for_bed,
 }
 
 with test_tabs
@@ -32,7 +32,7 @@ test "the whole bed is painted at each size and zoom, and again after the window
 test "on a phone that's held sideways, the banner doesn't hide whoever woke" {
   tab = open_game_in(844, 390)
   choose_night(tab, 2)
-  flop(tab, "G5 G5")
+  flop_on(tab, "G5 G5")
   expect tab.is_visible("You woke Mum!")
   expect not tab.bounding_box(css(".ending")).overlaps(tab.bounding_box(square("F5")))
 }
@@ -47,13 +47,12 @@ const windows = [
 test "in any window, a banner leaves every square showing, and is wholly in sight with its button" {
   set_time_limit(5m)
   tab = open_game()
-  tab.set_reduced_motion(true)
 
   // These are a loss, a win, and the last night's win, which has the longest button.
   (night, first_flops, last_flop) =
     each((2, "G5", "G5"), (3, "A3", "E2"), (14, "D1 C5 D2 D3", "D1"))
   choose_night(tab, night)
-  for name in first_flops.words() { tab.click(square(name)) }
+  flop_on(tab, first_flops, at_once: true)
   for (width, height) in windows {
     tab.resize(width, height)
     tab.press_in(square(last_flop), "enter")
@@ -62,16 +61,6 @@ test "in any window, a banner leaves every square showing, and is wholly in sigh
     expect banner.x < button.x and button.x + button.width < banner.x + banner.width <= F64(width)
     tab.press("u")
   }
-}
-
-fn open_by_touch(width: Int, height: Int) -> BrowserTab {
-  tab = open_blank_tab()
-  tab.add_touch_screen()
-  tab.resize(width, height)
-  tab.set_reduced_motion(true)
-  tab.visit("/")
-  tab.set_frame_rate(5)
-  tab
 }
 
 // Every match is wholly in the window, and nothing scrolls sideways.
@@ -107,7 +96,8 @@ test "on a phone, each night opens in sight, and so does the banner that ends it
     (568, 320),
     (320, 568),
   )
-  tab = open_by_touch(width, height)
+  tab = open_game_in(width, height, has_touch: true)
+  tab.set_reduced_motion(true)
   expect heading(tab) == "Lights out, 0 flops"
   expect_night_in_sight(tab, width, height)
   for _ in 0..2 { tab.tap(square("D2")) }
@@ -129,7 +119,8 @@ fn scroll_to_the_end(tab: BrowserTab) { tab.scroll_by(css(".legend"), 0.0, 2000.
 test "in any window, wherever it was scrolled to, a night opens in sight and ends in sight" {
   set_time_limit(5m)
   (width, height) = each(windows)
-  tab = open_by_touch(width, height)
+  tab = open_game_in(width, height, has_touch: true)
+  tab.set_reduced_motion(true)
 
   // This night has one of the longest lessons, and a wait wins it.
   choose_night(tab, 7)
@@ -156,7 +147,8 @@ test "in any window, wherever it was scrolled to, a night opens in sight and end
 test "on a phone, so does a dealt night, though it comes later" {
   set_time_limit(120s)
   (width, height) = each((320, 568), (568, 300))
-  tab = open_by_touch(width, height)
+  tab = open_game_in(width, height, has_touch: true)
+  tab.set_reduced_motion(true)
   play_dealt(tab, "Calm", 1)
   follow_hints(tab, 2)
   expect_banner_in_sight(tab, width, height)

@@ -1,6 +1,7 @@
 // Steps and questions that the page tests share.
 import test_tabs { BrowserTab, TestColor, becomes_true, css, open_blank_tab, open_tab, wait }
 import ./deal { Kind }
+import ./grid
 
 // Few frames are drawn, so that waiting is quick.
 pub fn open_game() -> BrowserTab {
@@ -9,9 +10,15 @@ pub fn open_game() -> BrowserTab {
   tab
 }
 
-// The window has this size before the page loads.
-pub fn open_game_in(width: Int, height: Int, pixel_ratio: F64 = 1.0) -> BrowserTab {
+// The device is set up before the page loads.
+pub fn open_game_in(
+  width: Int,
+  height: Int,
+  pixel_ratio: F64 = 1.0,
+  has_touch: Bool = false,
+) -> BrowserTab {
   tab = open_blank_tab()
+  if has_touch { tab.add_touch_screen() }
   tab.resize(width, height, pixel_ratio: pixel_ratio)
   tab.visit("/")
   tab.set_frame_rate(5)
@@ -20,11 +27,13 @@ pub fn open_game_in(width: Int, height: Int, pixel_ratio: F64 = 1.0) -> BrowserT
 
 pub fn square(name: Str) -> Text { css("#square-{name}") }
 
-// Flops onto each of the squares, and lets the bed settle after each.
-pub fn flop(tab: BrowserTab, names: Str) {
+// Clicks each of the squares, and lets the bed settle after each. `at_once` turns motion off from
+// here on, so that there's nothing to wait for.
+pub fn flop_on(tab: BrowserTab, names: Str, at_once: Bool = false) {
+  if at_once { tab.set_reduced_motion(true) }
   for name in names.words() {
     tab.click(square(name))
-    wait(6s)
+    if not at_once { wait(6s) }
   }
 }
 
@@ -44,6 +53,14 @@ pub fn goals(tab: BrowserTab) -> List<Text> { tab.texts(css(".goals li")) }
 pub fn score(tab: BrowserTab) -> Text { tab.texts(css(".score")).join("") }
 
 pub fn news(tab: BrowserTab) -> Text { tab.texts(css(".news")).join("") }
+
+// As in "2 of 3 stars", on the banner of a night that's won.
+pub fn stars_won(tab: BrowserTab) -> Text { tab.name_of(css(".ending .stars")) }
+
+// What each square says, in reading order.
+pub fn squares_in(tab: BrowserTab) -> List<Text> {
+  grid.all_squares().map(place => tab.name_of(square(place.name())))
+}
 
 // The canvas's color at a point of the 800-wide picture.
 pub fn painted(tab: BrowserTab, x: F64, y: F64) -> TestColor {

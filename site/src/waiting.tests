@@ -1,24 +1,14 @@
 import ./bed { Blanket }
 import ./deal { Deal, Kind, Number }
 import ./dealer { Dealt }
-import ./helpers { at }
+import ./helpers { bed_after }
 import ./sketch
-import ./turn { flop_onto, wait_on }
-
-fn bed_after(puzzle: Puzzle, names: Str) -> Bed {
-  var bed = puzzle.first_bed()
-  for name in names.words() {
-    turn = flop_onto(bed, at(name)) else panic("the flop was refused")
-    bed = turn.after()
-  }
-
-  bed
-}
+import ./turn { wait_on }
 
 // These flops have to leave a crowded bed, on which someone would roll.
 fn allows_wait(kind: Kind, number: Number, names: Str) -> Bool {
   puzzle = Puzzle.dealt(Dealt(Deal { kind, number }))
-  bed = bed_after(puzzle, names)
+  bed = bed_after(puzzle.first_bed(), names)
   expect idle_square(bed) is none and wait_on(bed) is not none
   allowed_turn(puzzle, bed, :wait) is not none
 }
@@ -47,7 +37,7 @@ test "a wait can't be the only way to win, since a hint would then say that ther
 
 test "nor can it be quicker than every flop on a square" {
   names = "E4 D1 E1 E1 E1 D4 B5 B5 A2 E4"
-  bed = bed_after(:dealt(Dealt(Deal { kind: :restless, number: 1965 })), names)
+  bed = bed_after(Dealt(Deal { kind: :restless, number: 1965 }).layout.bed, names)
   waited = wait_on(bed) else panic("nobody rolled")
   expect wins_within(waited.after(), 2) and not wins_within(bed, 3)
   expect not allows_wait(:restless, 1965, names)

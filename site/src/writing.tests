@@ -5,7 +5,7 @@ import ./bed { Bed }
 import ./deal { Deal }
 import ./dealer { Dealt }
 import ./grid { Square }
-import ./helpers { at }
+import ./helpers { at, bed_after }
 import ./nights { nights }
 import ./paint/onlooker { Nobody, Onlooker, Word }
 import ./surface { Point, surface_of }
@@ -61,11 +61,6 @@ fn marked_you(words: [Word], bed: Bed) -> List<Text> {
   marked.map(place => place.name())
 }
 
-fn played(bed: Bed, name: Str) -> Bed {
-  turn = flop_onto(bed, at(name)) else panic("the flop was refused")
-  turn.after()
-}
-
 test "the first night shows each square's sag, and each sleeper's bumps" {
   tab = open_game()
   (words, bed) = (read_picture(tab), nights[0].bed())
@@ -90,7 +85,7 @@ test "Mum's number counts down to her waking, and the forecast warns of each bum
     tab.hover(square("G5"))
     seen.push(on_sleepers(read_picture(tab), bed)[1])
     tab.click(square("G5"))
-    bed = played(bed, "G5")
+    bed = bed_after(bed, "G5")
   }
 
   seen.push(on_sleepers(read_picture(tab), bed)[1])
@@ -106,7 +101,7 @@ test "before each flop of each night, the numbers are the bed's and the tags are
     var bed = night.bed()
     for name in night.solution.words() {
       tab.hover(square(name))
-      (words, after) = (read_picture(tab), played(bed, name))
+      (words, after) = (read_picture(tab), bed_after(bed, name))
       var expected = List<Text>()
       for i, was in bed.sleepers {
         is_bumped = after.sleepers[i].bumps_left < was.bumps_left
