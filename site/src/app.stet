@@ -44,9 +44,9 @@ claim never uses Storage.set except [scorebook.save_if_won, nightstand.keep, sou
 with Onlooker = Nobody {}
 with Copier = BrowserCopier {}
 
-type Sheet = nights | help
+type Dialog = nights | help
 
-var sheet: Sheet? = none
+var open_dialog: Dialog? = none
 var keys = shortcuts.Listener()
 
 task open_page {
@@ -59,9 +59,9 @@ fn obey(order: Order) {
     :restart => play.restart()
     :hint => play.give_hint()
     :wait => play.wait()
-    :nights => @sheet = :nights
+    :nights => @open_dialog = :nights
     :sound => sound.toggle()
-    :help => @sheet = :help
+    :help => @open_dialog = :help
   }
 }
 
@@ -97,7 +97,7 @@ view Page() {
       <Controls/>
       <Roster/>
     </main>
-    if @sheet == :nights { <Calendar on.close={@sheet = none}/> }
-    if @sheet == :help { <Help on.close={@sheet = none}/> }
+    if @open_dialog == :nights { <Calendar on.close={@open_dialog = none}/> }
+    if @open_dialog == :help { <Help on.close={@open_dialog = none}/> }
   </div>
 }

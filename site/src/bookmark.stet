@@ -3,9 +3,9 @@
 import json { Json }
 import ./deal { Deal, deal_titled }
 import ./dealer { Dealt }
+import ./fortnight { nights }
 import ./game { Game }
 import ./grid { Square }
-import ./nights { nights }
 import ./puzzle { Puzzle }
 import ./turn { Flop }
 

@@ -81,21 +81,11 @@ input { text-align: center; }
   text-align: end;
 }
 
-.stars {
-  color: #7d76b8;
-  white-space: nowrap;
-}
-
-.earned { color: var(--gold); }
-.earned :global(svg) { fill: currentColor; }
-
 @media (forced-colors: active) {
   li button[aria-current="true"] {
     border-color: Highlight;
     background: Highlight;
   }
-
-  .stars, .earned { color: inherit; }
 
   /* Every row's border shows here, so it takes more than a color. */
   form[aria-current="true"] {

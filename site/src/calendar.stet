@@ -2,10 +2,11 @@
 import icons { Icon }
 import widgets/dialog
 import ./deal { Deal, Kind, last_number, number_from }
-import ./nights { nights }
+import ./fortnight { nights }
 import ./play
 import ./scorebook
 import ./squares
+import ./stars { Stars }
 
 pub view Calendar(on.close) {
   scores = scorebook.scores
@@ -40,7 +41,7 @@ pub view Calendar(on.close) {
           >
             <strong>{index + 1}</strong>
             <span class="title">{night.title}</span>
-            <Stars count={scores.stars(night)}/>
+            <Stars count={scores.stars(night.title, night.par())}/>
           </button>
         </li>
       }
@@ -102,12 +103,4 @@ view KindRow(kind: Kind, on.close) {
       <p class="refusal" role="alert">"Pick a number from 1 to {last_number}."</p>
     }
   </form>
-}
-
-pub view Stars(count: Int) {
-  <span class="stars" role="img" aria-label="{count} of 3 stars">
-    for star in 1..=3 {
-      <span class.earned={star <= count}><Icon name={icons.star}/></span>
-    }
-  </span>
 }

@@ -220,8 +220,8 @@ test "Rowdy 12 can be chosen and won by touch, with room for everything on a pho
 test "the last row's refusal is in sight on a phone" {
   tab = open_game_in(390, 800)
   ask_for(tab, "Rowdy", "0")
-  (sheet, refusal) = (tab.bounding_box(css("dialog")), tab.bounding_box(css(".refusal")))
-  expect refusal.y + refusal.height <= sheet.y + sheet.height
+  (dialog, refusal) = (tab.bounding_box(css("dialog")), tab.bounding_box(css(".refusal")))
+  expect refusal.y + refusal.height <= dialog.y + dialog.height
 }
 
 test "holding Enter on a number doesn't go on to flop on the bed" {

@@ -1,10 +1,10 @@
 // The banner at the foot of the bed, for when a night is won or lost.
 import icons { Icon }
-import ./calendar { Stars }
-import ./night { stars_for }
-import ./nights { nights }
+import ./fortnight { nights }
 import ./play
 import ./playback
+import ./scores { stars_for }
+import ./stars { Stars }
 import ./words
 
 pub view Ending(on.show_nights) {

@@ -1,5 +1,5 @@
 import test_tabs { BrowserTab, css, wait }
-import ./nights { nights }
+import ./fortnight { nights }
 import ./tab { choose_night, flop_on, goals, news, open_game, score, square, stars_won }
 
 with test_tabs

@@ -30,7 +30,7 @@ pub fn is_fair(bed: Bed, route: [Square], kind: Kind) -> Bool {
     and route.size == kind.par
     and is_won_by(bed, route)
     and shortest_route(bed, kind.par - 1) is none
-    and not wins_by_waiting(bed, kind.par)
+    and not wins_after_idle_flop(bed, kind.par)
 }
 
 fn has_family(bed: Bed, kind: Kind) -> Bool {
@@ -61,7 +61,7 @@ pub fn idle_square(bed: Bed) -> Square? {
 
 // Whether a win in this many flops can start with one that's beside nobody. All such flops do the
 // same, so it's enough to try one.
-fn wins_by_waiting(bed: Bed, flops: Int) -> Bool {
+fn wins_after_idle_flop(bed: Bed, flops: Int) -> Bool {
   claim result or every square: Square {
     if is_beside_nobody(square, bed) and flop_onto(bed, square) is some(turn) {
       not can_win(turn.after(), flops - 1)

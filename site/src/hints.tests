@@ -1,8 +1,8 @@
 import ./bed { Bed, Blanket, Sleeper }
 import ./deal { Deal, Kind }
 import ./dealer { Dealt }
+import ./fortnight { nights }
 import ./helpers { all_flops, at }
-import ./nights { nights }
 import ./turn { Flop }
 
 test "following the hints wins any night, after any flops, as soon as they promise" (

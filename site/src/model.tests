@@ -3,8 +3,8 @@
 import random
 import ./bed { Bed, Blanket, Sleeper }
 import ./family { Member }
+import ./fortnight { nights }
 import ./grid
-import ./nights { nights }
 import ./turn { flop_onto, wait_on }
 
 const weights = [7, 6, 5, 4, 3, 2, 1]

@@ -1,10 +1,10 @@
 // The panel beside the bed, which says how the night is going.
 import icons { Icon }
-import ./calendar { Stars }
+import ./fortnight { nights }
 import ./links { CopyLink }
-import ./nights { nights }
 import ./play
 import ./playback
+import ./stars { Stars }
 import ./words
 
 pub view Briefing() {

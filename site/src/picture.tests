@@ -3,9 +3,9 @@ import test_tabs { BrowserTab, css, wait }
 import ./bed { Bed }
 import ./deal { Deal }
 import ./dealer { Dealt }
+import ./fortnight { nights }
 import ./grid { Direction }
 import ./helpers { bed_after }
-import ./nights { nights }
 import ./surface { middle_of, mix, surface_of }
 import ./tab {
   choose_night, click_wait, flop_on, news, open_game, open_game_in, painted, play_dealt, score,
@@ -218,9 +218,9 @@ test "your pillow is the gold one" {
 // Whether a burst shows between the middles of two squares, with an orange arrow into it from the
 // first one's side and none from the other's.
 fn shows_hit(tab: BrowserTab, bed: Bed, from: Str, to: Str) -> Bool {
-  sheet = surface_of(bed)
+  mattress = surface_of(bed)
   (start, end) = (helpers.at(from), helpers.at(to))
-  (tail, tip) = (sheet.at(middle_of(start)), sheet.at(middle_of(end)))
+  (tail, tip) = (mattress.at(middle_of(start)), mattress.at(middle_of(end)))
   aside = if (end.column - start.column) * (end.row - start.row) < 0 { 17.0 } else { 0.0 }
   var colors = List<(Int, Int, Int)>()
   for step in 8..18 {
@@ -280,8 +280,8 @@ test "the blanket doesn't dim the word YOU, on your pillow or below it" {
 
 // Whether a green arrow is painted between the middles of two squares.
 fn shows_roll(tab: BrowserTab, bed: Bed, from: Str, to: Str) -> Bool {
-  sheet = surface_of(bed)
-  (tail, tip) = (sheet.at(middle_of(helpers.at(from))), sheet.at(middle_of(helpers.at(to))))
+  mattress = surface_of(bed)
+  (tail, tip) = (mattress.at(middle_of(helpers.at(from))), mattress.at(middle_of(helpers.at(to))))
   color = painted(tab, mix(tail.x, tip.x, 0.45), mix(tail.y, tip.y, 0.45))
   (color.r, color.g, color.b) == roll_arrow
 }

@@ -72,7 +72,7 @@ pub live shown_bed = match playback.playing {
 // So do a dealt night's best stars, though a win is saved at once.
 pub live shown_stars = if playback.playing is none { @best_stars } else { @stars_before_flop }
 
-live best_stars = @game.puzzle.deal().map(deal => scorebook.scores.dealt_stars(deal)) else 0
+live best_stars = scorebook.scores.stars(@game.puzzle.title(), @game.puzzle.par())
 var stars_before_flop = 0
 
 // A finger or a pen looks with its first tap, whatever was showing already.

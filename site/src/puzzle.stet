@@ -2,8 +2,8 @@
 import ./bed { Bed }
 import ./deal { Deal }
 import ./dealer { Dealt }
+import ./fortnight { nights }
 import ./grid { Square }
-import ./nights { nights }
 
 // The sketches are read when the page is built, so a bad one stops the build.
 const first_beds: List<Bed> = nights.map(night => night.bed())

@@ -1,5 +1,5 @@
+import ./fortnight { nights }
 import ./helpers { all_flops }
-import ./nights { nights }
 import ./turn { flop_onto, turn_of, wait_on }
 
 test "the first night's flop plays as a dive, a bounce, four rolls and your climb into bed" {

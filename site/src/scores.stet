@@ -1,8 +1,7 @@
 import json { Json }
 import ./deal { Deal, Kind, Number, last_number }
+import ./fortnight { nights }
 import ./game { Win }
-import ./night { Night, stars_for }
-import ./nights { nights }
 
 // The fewest flops that each night has been won in, by its title.
 pub type Scores { best: Map<Text, Int> = Map() }
@@ -26,18 +25,20 @@ pub fn Scores.record(edit self, win: Win) {
   @best[title] = min(flops, @best.get(title) else flops)
 }
 
-pub fn Scores.stars(self, night: Night) -> Int {
-  @best.get(night.title).map(flops => stars_for(flops, night.par())) else 0
+// A win earns three stars at par, two for up to two flops more, and otherwise one.
+pub fn stars_for(flops: Int, par: Int) -> Int {
+  if flops <= par { 3 } else if flops <= par + 2 { 2 } else { 1 }
 }
 
-pub fn Scores.total_stars(self) -> Int { nights.sum(night => @stars(night)) }
+// What a night's best score earned, or 0 if it hasn't been won.
+pub fn Scores.stars(self, title: Str, par: Int) -> Int {
+  @best.get(title).map(flops => stars_for(flops, par)) else 0
+}
+
+pub fn Scores.total_stars(self) -> Int { nights.sum(night => @stars(night.title, night.par())) }
 
 // The first night of the fortnight that hasn't been won, if there is one.
 pub fn Scores.first_unwon(self) -> Int? { nights.find_where(night => not @best.has(night.title)) }
-
-pub fn Scores.dealt_stars(self, deal: Deal) -> Int {
-  @best.get(deal.title()).map(flops => stars_for(flops, deal.kind.par)) else 0
-}
 
 // How far you've got with one kind of dealt night.
 pub data Progress { won: Int = 0, stars: Int = 0, first_unwon: Number? = none }
@@ -45,7 +46,7 @@ pub data Progress { won: Int = 0, stars: Int = 0, first_unwon: Number? = none }
 pub fn Scores.progress(self, kind: Kind) -> Progress {
   var progress = Progress {}
   for number in 1..=last_number {
-    stars = @dealt_stars(Deal { kind, number })
+    stars = @stars(Deal { kind, number }.title(), kind.par)
     progress.stars += stars
     if stars > 0 {
       progress.won += 1

@@ -17,11 +17,15 @@ test "a dealt night's win counts once, for that night and its kind alone" {
 
 test "stars go by each kind's own par" {
   scores = Scores { best: Map.of(Kind.all, kind => ("{kind.label} 7", 5)) }
-  expect Kind.all.map(kind => scores.dealt_stars(Deal { kind, number: 7 })) == [1, 2, 2]
+  expect Kind.all.map(kind => scores.progress(kind).stars) == [1, 2, 2]
 }
 
 test "no number is left once all 9999 are won" {
   var scores = Scores()
   for number in 1..=9999 { scores.best["Rowdy {number}"] = 4 }
   expect scores.progress(:rowdy) == Progress { won: 9999, stars: 29997, first_unwon: none }
+}
+
+test "stars drop after par, and again after two more flops" {
+  expect [2, 3, 4, 5, 50].map(flops => stars_for(flops, nights[2].par())) == [3, 2, 2, 1, 1]
 }

@@ -39,7 +39,7 @@ pub fn shortest_route(start: Bed, most_flops: Int) -> List<Square>? {
   for flops in 1..=most_flops {
     spec left = most_flops - flops
 
-    invariant left < 0 or every bed in seen { is_waiting(bed, attempts) or is_tried(bed, seen) }
+    invariant left < 0 or every bed in seen { is_queued(bed, attempts) or is_tried(bed, seen) }
     invariant not can_win(start, most_flops) or any it in attempts { can_win(it.bed, left + 1) }
     invariant can_win(start, most_flops) or every it in attempts { not can_win(it.bed, left + 1) }
 
@@ -49,14 +49,14 @@ pub fn shortest_route(start: Bed, most_flops: Int) -> List<Square>? {
       invariant can_win(start, most_flops) or every it in longer { not can_win(it.bed, left) }
       invariant left == 0 or every it in attempts[..done] { is_tried(it.bed, seen) }
       invariant every bed in seen {
-        is_waiting(bed, attempts) or is_waiting(bed, longer) or is_tried(bed, seen)
+        is_queued(bed, attempts) or is_queued(bed, longer) or is_tried(bed, seen)
       }
 
       for at, square in squares {
         invariant can_win(start, most_flops) or every it in longer { not can_win(it.bed, left) }
         invariant left == 0 or every it in attempts[..done] { is_tried(it.bed, seen) }
         invariant every bed in seen {
-          is_waiting(bed, attempts) or is_waiting(bed, longer) or is_tried(bed, seen)
+          is_queued(bed, attempts) or is_queued(bed, longer) or is_tried(bed, seen)
         }
 
         invariant every other in squares[..at] {
@@ -85,7 +85,7 @@ pub fn shortest_route(start: Bed, most_flops: Int) -> List<Square>? {
   none
 }
 
-spec fn is_waiting(bed: Bed, attempts: [Attempt]) -> Bool {
+spec fn is_queued(bed: Bed, attempts: [Attempt]) -> Bool {
   any it in attempts { it.bed == bed }
 }
 
@@ -119,15 +119,15 @@ proof fn more_flops_win(bed: Bed, flops: Int) {
   }
 }
 
-// Skipping a bed that has been seen loses no win, since one that's waiting can win as quickly.
-proof fn wins_pass_through(waiting: [Attempt], seen: Set<Bed>, flops: Int) {
-  require every bed in seen { is_waiting(bed, waiting) or is_tried(bed, seen) }
-  claim (any it in waiting { can_win(it.bed, flops) })
+// Skipping a bed that has been seen loses no win, since one that's queued can win as quickly.
+proof fn wins_pass_through(queue: [Attempt], seen: Set<Bed>, flops: Int) {
+  require every bed in seen { is_queued(bed, queue) or is_tried(bed, seen) }
+  claim (any it in queue { can_win(it.bed, flops) })
     or every bed in seen { not can_win(bed, flops) }
 
   if flops > 0 {
-    wins_pass_through(waiting, seen, flops - 1)
-    prove every it in waiting { not can_win(it.bed, flops - 1) or can_win(it.bed, flops) } by {
+    wins_pass_through(queue, seen, flops - 1)
+    prove every it in queue { not can_win(it.bed, flops - 1) or can_win(it.bed, flops) } by {
       more_flops_win(it.bed, flops - 1)
     }
   }

@@ -4,8 +4,8 @@ import test_tabs { BrowserTab, browser_only, css }
 import ./bed { Bed }
 import ./deal { Deal }
 import ./dealer { Dealt }
+import ./fortnight { nights }
 import ./grid
-import ./nights { nights }
 import ./tab {
   ask_for, choose_night, flop_on, follow_hints, heading, kind_rows, open_game, open_game_in,
   play_dealt, reload, score, square, stars_won,

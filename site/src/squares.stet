@@ -41,7 +41,7 @@ fn move_cursor(direction: Direction) {
 pub fn take_focus() { Window.focus("square-{@cursor.name()}") }
 
 pub view Squares() {
-  live sheet = surface_of(play.game.bed)
+  live mattress = surface_of(play.game.bed)
 
   <div
     class="squares"
@@ -56,16 +56,16 @@ pub view Squares() {
     on.keydown.down.prevent={move_cursor(:down)}
   >
     for square in grid.all_squares() key square.name() {
-      <SquareButton square={square} sheet={@sheet}/>
+      <SquareButton square={square} mattress={@mattress}/>
     }
   </div>
 }
 
 // A button moves with its square, so that a press lands where it seems to.
-view SquareButton(square: Square, sheet: Surface) {
+view SquareButton(square: Square, mattress: Surface) {
   Spot { x, y } = middle_of(square)
-  (top, bottom) = (sheet.point(x, y - 0.5).y, sheet.point(x, y + 0.5).y)
-  (left, right) = (sheet.point(x - 0.5, y).x, sheet.point(x + 0.5, y).x)
+  (top, bottom) = (mattress.point(x, y - 0.5).y, mattress.point(x, y + 0.5).y)
+  (left, right) = (mattress.point(x - 0.5, y).x, mattress.point(x + 0.5, y).x)
 
   <button
     id="square-{square.name()}"

@@ -1,7 +1,7 @@
 import random
 import test_tabs { BrowserTab, css, wait }
+import ./fortnight { nights }
 import ./grid
-import ./nights { nights }
 import ./tab {
   choose_night, heading, news, open_game, open_game_in, painted, score, square, wait_for_bed,
 }
@@ -163,10 +163,10 @@ test "on every night, near each edge of a painted square, the only button is tha
     choose_night(tab, index + 1)
     canvas = tab.bounding_box(css(".picture canvas"))
     buttons = tab.bounding_boxes(css(".squares button"))
-    (sheet, scale) = (surface_of(night.bed()), canvas.width / 800.0)
+    (mattress, scale) = (surface_of(night.bed()), canvas.width / 800.0)
     for i, place in grid.all_squares() {
       for (across, down) in [(0.03, 0.5), (0.97, 0.5), (0.5, 0.03), (0.5, 0.97)] {
-        point = sheet.point(F64(place.column) + across, F64(place.row) + down)
+        point = mattress.point(F64(place.column) + across, F64(place.row) + down)
         (x, y) = (canvas.x + point.x * scale, canvas.y + point.y * scale)
         under = buttons.filter(it => it.x < x < it.x + it.width and it.y < y < it.y + it.height)
         expect under == [buttons[i]]

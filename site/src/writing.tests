@@ -4,9 +4,9 @@ import test_tabs { BoundingBox, BrowserTab, css, wait }
 import ./bed { Bed }
 import ./deal { Deal }
 import ./dealer { Dealt }
+import ./fortnight { nights }
 import ./grid { Square }
 import ./helpers { at, bed_after }
-import ./nights { nights }
 import ./paint/onlooker { Nobody, Onlooker, Word }
 import ./surface { Point, surface_of }
 import ./tab { choose_night, open_game, open_game_in, play_dealt, square }

@@ -1,6 +1,5 @@
 import ./family { Member }
 import ./helpers { bed_after }
-import ./night { stars_for }
 import ./search { shortest_route }
 
 test "the whole family is asleep in every night's bed, and your pillow is at the headboard" {
@@ -30,8 +29,4 @@ test "the search finds a win at par, when that's short" {
 
 test "no two nights share a title, which their scores are saved under" {
   expect Set.of(nights.map(night => night.title)).size == nights.size
-}
-
-test "stars drop after par, and again after two more flops" {
-  expect [2, 3, 4, 5, 50].map(flops => stars_for(flops, nights[2].par())) == [3, 2, 2, 1, 1]
 }
