@@ -91,7 +91,7 @@ view Page() {
         <span class="wide-only">"How to play"</span>
       </button>
     </header>
-    <main class.making={play.is_making}>
+    <main class.making={session.is_making}>
       <Briefing/>
       <Stage><Ending on.show_nights={obey(:nights)}/></Stage>
       <Controls/>

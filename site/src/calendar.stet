@@ -5,6 +5,7 @@ import ./deal { Deal, Kind, last_number, number_from }
 import ./fortnight { nights }
 import ./play
 import ./scorebook
+import ./session
 import ./squares
 import ./stars { Stars }
 
@@ -26,7 +27,7 @@ pub view Calendar(on.close) {
     </p>
     <ol>
       for index, night in nights key index {
-        is_open = not play.is_making and play.game.puzzle == :fortnight(index)
+        is_open = not session.is_making and session.game.puzzle == :fortnight(index)
 
         <li>
           <button
@@ -55,7 +56,7 @@ pub view Calendar(on.close) {
 
 view KindRow(kind: Kind, on.close) {
   live progress = scorebook.scores.progress(kind)
-  live is_open = not play.is_making and play.game.puzzle.deal()?.kind == kind
+  live is_open = not session.is_making and session.game.puzzle.deal()?.kind == kind
   var typed = "{@progress.first_unwon else 1}"
   var is_refused = false
   var is_by_key = true

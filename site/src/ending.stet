@@ -4,12 +4,13 @@ import ./fortnight { nights }
 import ./play
 import ./playback
 import ./scores { stars_for }
+import ./session
 import ./stars { Stars }
 import ./words
 
 pub view Ending(on.show_nights) {
-  if playback.playing is none and not play.is_making {
-    match play.game.bed.outcome() {
+  if playback.playing is none and not session.is_making {
+    match session.game.bed.outcome() {
       :unsettled => {}
       :settled => <Won on.show_nights={on.show_nights()}/>
       :woken => <Lost/>
@@ -21,7 +22,7 @@ pub view Ending(on.show_nights) {
 fn bring_into_sight() { Window.scroll_into_view("ending") }
 
 view Won(on.show_nights) {
-  (par, flops) = (play.game.puzzle.par(), play.game.flops.size)
+  (par, flops) = (session.game.puzzle.par(), session.game.flops.size)
 
   <section id="ending" class="ending" role="alert" on.mount={bring_into_sight()}>
     <div>
@@ -31,7 +32,7 @@ view Won(on.show_nights) {
         if flops <= par { "It can't be done in fewer." } else { "It can be done in {par}." }
       </p>
     </div>
-    match play.game.puzzle {
+    match session.game.puzzle {
       :dealt(night) => <NextNight on.click={play.start_dealt(night.deal.next())}/>
       :fortnight(index) if index + 1 < nights.size => <NextNight
         on.click={play.start_night(:fortnight(index + 1))}
@@ -48,7 +49,7 @@ view NextNight(...button) {
 }
 
 view Lost() {
-  woken = play.game.bed.woken()
+  woken = session.game.bed.woken()
 
   <section id="ending" class="ending lost" role="alert" on.mount={bring_into_sight()}>
     <div>

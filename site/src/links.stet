@@ -3,7 +3,7 @@ import browser
 import icons { Icon }
 import router
 import ./deal { Deal, deal_linked }
-import ./play
+import ./news
 import ./session
 
 // Opens the night that the address names. Returns false if it names none.
@@ -13,7 +13,7 @@ pub fn follow() -> Bool {
   // A link acts once, so it leaves the address before anything can reload it.
   router.replace(Href.on_this_site(window.location.pathname) else "/")
   deal = deal_linked(name) else {
-    play.tell("There's no such night.")
+    news.tell("There's no such night.")
     return false
   }
 
@@ -44,7 +44,7 @@ pub view CopyLink(deal: Deal) {
     link = "{window.location.origin}{window.location.pathname}?night={deal.link_name()}"
     is_copied = (await Copier.write(link)) is :copied
     @uncopied = if is_copied { none } else { link }
-    play.tell(if is_copied { "Link copied." } else { "This browser wouldn't copy the link." })
+    news.tell(if is_copied { "Link copied." } else { "This browser wouldn't copy the link." })
   }
 
   <button class="small" on.click={copy_link()}><Icon name={icons.link}/>"Copy link"</button>

@@ -1,16 +1,23 @@
 // The panel beside the bed, which says how the night is going.
 import icons { Icon }
+import ./aim
 import ./fortnight { nights }
 import ./links { CopyLink }
+import ./news
 import ./play
 import ./playback
+import ./session
 import ./stars { Stars }
 import ./words
 
 pub view Briefing() {
   // Each night opens at the top of the page, wherever the last one had left it.
-  <section class="briefing" key={play.game.puzzle.title()} on.mount={Window.scroll("html", 0, 0)}>
-    match play.game.puzzle {
+  <section
+    class="briefing"
+    key={session.game.puzzle.title()}
+    on.mount={Window.scroll("html", 0, 0)}
+  >
+    match session.game.puzzle {
       :fortnight(index) => {
         <p class="eyebrow">"Night {index + 1} of {nights.size}"</p>
         <h2>{nights[index].title}</h2>
@@ -31,9 +38,9 @@ pub view Briefing() {
 pub view Controls() {
   <section class="controls">
     <p class="score">
-      <strong>{play.game.flops.size.with_noun("flop", "flops")}</strong>
+      <strong>{session.game.flops.size.with_noun("flop", "flops")}</strong>
       " "
-      <span>"Par {play.game.puzzle.par()}"</span>
+      <span>"Par {session.game.puzzle.par()}"</span>
     </p>
     <Goals/>
     <div class="buttons">
@@ -49,7 +56,7 @@ pub view Controls() {
       </button>
       <WaitButton/>
     </div>
-    <p class="news" role="status">{play.news}</p>
+    <p class="news" role="status">{news.text}</p>
   </section>
 }
 
@@ -67,11 +74,11 @@ fn finish_wait(event: PointerEvent) {
 view WaitButton() {
   <button
     disabled={not play.can_wait}
-    on.focus={play.aim_at(:wait)}
-    on.blur={if play.aim == :wait { play.aim_at(none) }}
-    on.pointermove={play.point_at(:wait, event)}
-    on.pointerleave={play.point_away(event)}
-    on.pointerdown={@is_too_early = play.is_making}
+    on.focus={aim.move_to(:wait)}
+    on.blur={if aim.target == :wait { aim.move_to(none) }}
+    on.pointermove={aim.point_at(:wait, event)}
+    on.pointerleave={aim.point_away(event)}
+    on.pointerdown={@is_too_early = session.is_making}
     on.click={finish_wait(event)}
   >
     <Icon name={icons.hourglass}/>"Wait"

@@ -1,8 +1,10 @@
 // What the player can do to the night that's being played, and what they're told about it.
+import ./aim
 import ./deal { Deal }
 import ./game { Game }
 import ./grid { Square }
 import ./hints
+import ./news
 import ./playback
 import ./puzzle { Puzzle }
 import ./replay
@@ -11,86 +13,42 @@ import ./session
 import ./turn { Flop, Turn, wait_on }
 import ./words
 
-const invitation = "Pick an empty square to flop on. Get every head onto a pillow, "
-  + "and leave the space marked YOU empty."
-
-pub live game = session.game
-pub live is_making = session.making is not none
-
-// The square that a finger or a pen has tapped once, for as long as the page asks for a second tap.
-var tapped: Square? = none
-
-var told = invitation
-
-// What has just happened, in words.
-pub live news = if @tapped is some(square) { words.tap_again(square) } else { @told }
-
-pub fn tell(text: Str) {
-  @told = text
-  @tapped = none
-}
-
-// The square that's being pointed at, or Wait.
-pub var aim: Flop? = none
-
-// What that flop would do.
-pub live forecast = if playback.playing is none and @aim is some(aimed) {
-  @game.turn_for(aimed)
-} else {
-  none
-}
-
-pub fn aim_at(target: Flop?) {
-  if target?.square() != @tapped { @tapped = none }
-  @aim = target
-}
-
-// A pen hovers over other places as it's lifted away, and that doesn't undo its first tap.
-pub fn point_at(target: Flop, event: PointerEvent) {
-  if event.pen { @aim = target } else if not event.touch { aim_at(target) }
-}
-
-pub fn point_away(event: PointerEvent) {
-  if not event.touch { @aim = @tapped.map(square => Flop.onto(square)) }
-}
-
 // The square that the latest hint suggested, until the bed changes.
 pub var hinted: Square? = none
 
-pub live can_hint = not @is_making and @game.bed.outcome() != :settled
-pub live can_undo = not @is_making and not @game.flops.is_empty()
+pub live can_hint = not session.is_making and session.game.bed.outcome() != :settled
+pub live can_undo = not session.is_making and not session.game.flops.is_empty()
 
 // Wait can hurry the night's last flop along too, so it doesn't give away how that ends.
-pub live can_wait = @is_under_way or playback.playing is not none
+pub live can_wait = session.is_under_way or playback.playing is not none
 
 // The panel follows the picture, so that it doesn't give away how a flop ends.
 pub live shown_bed = match playback.playing {
   some(playing) => replay.bed_during(playing.turn, playing.beat)
-  none => @game.bed
+  none => session.game.bed
 }
 
 // So do a dealt night's best stars, though a win is saved at once.
 pub live shown_stars = if playback.playing is none { @best_stars } else { @stars_before_flop }
 
-live best_stars = scorebook.scores.stars(@game.puzzle.title(), @game.puzzle.par())
+live best_stars = scorebook.scores.stars(session.game.puzzle.title(), session.game.puzzle.par())
 var stars_before_flop = 0
 
 // A finger or a pen looks with its first tap, whatever was showing already.
 pub fn tap(square: Square) {
-  if @tapped == square { flop(square) } else { try_out(square) }
+  if news.tapped == square { flop(square) } else { try_out(square) }
 }
 
 fn try_out(square: Square) {
   claim never uses session.flop
 
   playback.skip()
-  if not @is_under_way { return }
-  @aim = :onto(square)
-  if @game.bed.sleeper_at(square) is some(sleeper) {
-    tell(words.taken_by(sleeper.who))
+  if not session.is_under_way { return }
+  aim.move_to(:onto(square))
+  if session.game.bed.sleeper_at(square) is some(sleeper) {
+    news.tell(words.taken_by(sleeper.who))
   } else {
-    @told = invitation
-    @tapped = square
+    news.ask_for_second_tap(square)
   }
 }
 
@@ -101,9 +59,9 @@ pub fn flop(square: Square) {
     return
   }
 
-  if @game.bed.outcome() != :unsettled { return }
-  if @game.bed.sleeper_at(square) is some(sleeper) {
-    tell(words.taken_by(sleeper.who))
+  if session.game.bed.outcome() != :unsettled { return }
+  if session.game.bed.sleeper_at(square) is some(sleeper) {
+    news.tell(words.taken_by(sleeper.who))
     return
   }
 
@@ -116,19 +74,21 @@ pub fn wait() {
     return
   }
 
-  if not @is_under_way { return }
+  if not session.is_under_way { return }
   match session.flop(:wait) {
     some(turn) => show(turn)
-    none => tell(if wait_on(@game.bed) is none { words.nobody_would_roll } else { words.shortcut })
+    none => news.tell(
+      if wait_on(session.game.bed) is none { words.nobody_would_roll } else { words.shortcut }
+    )
   }
 }
 
 fn show(turn: Turn) {
   @hinted = none
-  @aim = none
-  tell(words.describe_turn(turn))
+  aim.move_to(none)
+  news.tell(words.describe_turn(turn))
   @stars_before_flop = @best_stars
-  scorebook.save_if_won(@game)
+  scorebook.save_if_won(session.game)
   playback.start(turn)
 }
 
@@ -136,7 +96,7 @@ pub fn take_back() {
   if not session.take_back() { return }
   playback.skip()
   @hinted = none
-  tell("That flop never happened.")
+  news.tell("That flop never happened.")
 }
 
 pub fn give_hint() {
@@ -148,9 +108,9 @@ pub fn give_hint() {
 
   if not @can_hint { return }
   playback.skip()
-  hint = hints.hint_for(@game)
+  hint = hints.hint_for(session.game)
   @hinted = if hint is :flop(square, _) { square } else { none }
-  tell(words.describe_hint(hint))
+  news.tell(words.describe_hint(hint))
 }
 
 pub fn start_night(puzzle: Puzzle) {
@@ -166,23 +126,23 @@ pub fn start_dealt(deal: Deal) {
 fn forget_the_night() {
   playback.skip()
   @hinted = none
-  @aim = none
-  tell(invitation)
+  aim.move_to(none)
+  news.invite()
 }
 
 pub fn restart() {
-  if not @is_making { start_night(@game.puzzle) }
+  if not session.is_making { start_night(session.game.puzzle) }
 }
-
-live is_under_way = not @is_making and @game.bed.outcome() == :unsettled
 
 // Choosing the night that you're on goes on with it, unless it's won.
 pub fn choose_night(puzzle: Puzzle) {
-  spec was = old @game
-  spec goes_on = not (old @is_making) and was.puzzle == puzzle and was.win() is none
-  claim @game == if goes_on { was } else { Game(puzzle) }
+  spec was = old session.game
+  spec goes_on = not (old session.is_making) and was.puzzle == puzzle and was.win() is none
+  claim session.game == if goes_on { was } else { Game(puzzle) }
 
-  if not @is_making and puzzle == @game.puzzle and @game.bed.outcome() != :settled {
+  if not session.is_making
+      and puzzle == session.game.puzzle
+      and session.game.bed.outcome() != :settled {
     session.keep_again()
   } else {
     start_night(puzzle)
@@ -190,13 +150,13 @@ pub fn choose_night(puzzle: Puzzle) {
 }
 
 pub fn choose_dealt(deal: Deal) {
-  spec was = old @game
-  spec goes_on = not (old @is_making) and was.puzzle.deal() == deal and was.win() is none
-  claim if goes_on { @game == was }
+  spec was = old session.game
+  spec goes_on = not (old session.is_making) and was.puzzle.deal() == deal and was.win() is none
+  claim if goes_on { session.game == was }
 
   if session.making == deal { return }
-  if not @is_making and @game.puzzle.deal() == deal {
-    choose_night(@game.puzzle)
+  if not session.is_making and session.game.puzzle.deal() == deal {
+    choose_night(session.game.puzzle)
   } else {
     start_dealt(deal)
   }

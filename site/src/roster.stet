@@ -1,11 +1,12 @@
 // Who's who, with what you need to know about each of them.
 import browser
+import ./aim
 import ./family { Member }
 import ./paint/sleepers
 import ./play
 
 pub view Roster() {
-  pointed_at = if play.aim is some(:onto(square)) {
+  pointed_at = if aim.target is some(:onto(square)) {
     play.shown_bed.sleeper_at(square)?.who
   } else {
     none

@@ -15,6 +15,9 @@ pub var game = opening_game()
 // The dealt night that's being made. Until it's ready, `game` is out of sight and takes no flops.
 pub var making: Deal? = none
 
+pub live is_making = @making is not none
+pub live is_under_way = not @is_making and @game.bed.outcome() == :unsettled
+
 fn opening_game() -> Game {
   nightstand.kept()?.reopen() else Game(:fortnight(scorebook.scores.first_unwon() else 0))
 }

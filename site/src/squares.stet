@@ -1,7 +1,9 @@
 // A clear button lies over each square of the picture, for the pointer, the keyboard and screen
 // readers alike.
+import ./aim
 import ./grid { Direction, Square }
 import ./play
+import ./session
 import ./surface { Spot, Surface, middle_of, picture_height, picture_width, surface_of }
 import ./words
 
@@ -14,14 +16,14 @@ type Press = mouse_or_key | tap | too_early
 var press = Press.mouse_or_key
 
 fn begin_press(how: Press) {
-  @press = if play.is_making { :too_early } else { how }
+  @press = if session.is_making { :too_early } else { how }
 }
 
 fn is_tap(event: PointerEvent) -> Bool { event.touch or event.pen }
 
 fn finish_press(square: Square, event: PointerEvent) {
   if @press == :too_early {
-    play.aim_at(none)
+    aim.move_to(none)
   } else if @press == :tap or is_tap(event) {
     // Not every browser's click says what made it, and a key or a palm can interrupt a press.
     play.tap(square)
@@ -41,7 +43,7 @@ fn move_cursor(direction: Direction) {
 pub fn take_focus() { Window.focus("square-{@cursor.name()}") }
 
 pub view Squares() {
-  live mattress = surface_of(play.game.bed)
+  live mattress = surface_of(session.game.bed)
 
   <div
     class="squares"
@@ -70,9 +72,13 @@ view SquareButton(square: Square, mattress: Surface) {
   <button
     id="square-{square.name()}"
     class="plain"
-    class.taken={not play.game.bed.is_free(square)}
+    class.taken={not session.game.bed.is_free(square)}
     aria-label={
-      if play.is_making { square.name() } else { words.describe_square(play.game.bed, square) }
+      if session.is_making {
+        square.name()
+      } else {
+        words.describe_square(session.game.bed, square)
+      }
     }
     tabindex={if square == @cursor { 0 } else { -1 }}
     style.left="{100.0 * left / picture_width}%"
@@ -81,11 +87,11 @@ view SquareButton(square: Square, mattress: Surface) {
     style.height="{100.0 * (bottom - top) / picture_height}%"
     on.focus={
       @cursor = square
-      play.aim_at(:onto(square))
+      aim.move_to(:onto(square))
     }
-    on.blur={if play.aim == :onto(square) { play.aim_at(none) }}
-    on.pointermove={play.point_at(:onto(square), event)}
-    on.pointerleave={play.point_away(event)}
+    on.blur={if aim.target == :onto(square) { aim.move_to(none) }}
+    on.pointermove={aim.point_at(:onto(square), event)}
+    on.pointerleave={aim.point_away(event)}
     on.click={finish_press(square, event)}
   ></button>
 }

@@ -1,11 +1,13 @@
 // The canvas that the bed is painted on.
 import browser
+import ./aim
 import ./paint/onlooker
 import ./paint/picture
 import ./play
 import ./playback
 import ./replay
 import ./scene { Scene }
+import ./session
 import ./squares { Squares }
 import ./surface { picture_height, picture_width }
 
@@ -18,7 +20,7 @@ fn fit_to_screen(canvas: HTMLCanvasElement) {
 }
 
 fn current_scene() -> Scene {
-  playing = playback.playing else return scene.still(play.game.bed)
+  playing = playback.playing else return scene.still(session.game.bed)
   replay.scene_during(playing.turn, playing.beat, playback.share)
 }
 
@@ -28,7 +30,7 @@ fn keep_painting(canvas: HTMLCanvasElement) {
     now = await Window.next_frame()
     fit_to_screen(canvas)
     clock = if playback.wants_stillness() { 0.0 } else { now / 1000.0 }
-    picture.draw(pen, current_scene(), play.forecast, play.hinted, clock)
+    picture.draw(pen, current_scene(), aim.forecast, play.hinted, clock)
     onlooker.end_frame()
   }
 }
@@ -41,7 +43,7 @@ pub view Stage(children: view()) {
         aria-label="The family bed"
         on.mount={await keep_painting(element)}
       ></canvas>
-      if play.is_making { <p class="making-notice" role="status">"Making the bed…"</p> }
+      if session.is_making { <p class="making-notice" role="status">"Making the bed…"</p> }
       <Squares/>
     </div>
     children()

@@ -40,6 +40,9 @@ pub fn describe_turn(turn: Turn) -> Text {
   if sentences.is_empty() { "Nobody stirred." } else { sentences.join(" ") }
 }
 
+pub const invitation = "Pick an empty square to flop on. Get every head onto a pillow, "
+  + "and leave the space marked YOU empty."
+
 pub const nobody_would_roll = "Nobody would roll."
 pub const shortcut = "Every empty square is beside someone, and a wait here would be a shortcut."
 
