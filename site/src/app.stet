@@ -1,10 +1,12 @@
 import icons { Icon }
 import widgets/shortcuts
 import ./calendar { Calendar }
+import ./choosing
 import ./commands { Order, commands }
 import ./ending { Ending }
 import ./game
 import ./help { Help }
+import ./hinting
 import ./keyboard
 import ./links { BrowserCopier, Copier }
 import ./nightstand
@@ -33,8 +35,11 @@ claim never uses play.wait except [obey, panel.finish_wait]
 // Nor can they undo one or start a night, which takes obey, opening the page, or a handler in one
 // of these views. Nights has to go through the two functions that keep the current night's flops.
 claim never uses session.take_back except [obey, Controls, Ending]
-claim never uses session.start_night except [obey, Controls, Ending, play.choose_night]
-claim never uses session.start_dealt except [Ending, play.choose_dealt]
+claim never uses session.start_night except [choosing.restart, choosing.choose]
+claim never uses session.start_dealt except [choosing.choose_dealt]
+claim never uses choosing.restart except [obey, Controls]
+claim never uses choosing.choose except [Calendar, Ending]
+claim never uses choosing.choose_dealt except [Calendar, Ending]
 claim never uses session.start_linked except [open_page]
 claim never uses session.reopen_dealt except [open_page]
 
@@ -56,8 +61,8 @@ task open_page {
 fn obey(order: Order) {
   match order {
     :undo => play.take_back()
-    :restart => play.restart()
-    :hint => play.give_hint()
+    :restart => choosing.restart()
+    :hint => hinting.give_hint()
     :wait => play.wait()
     :nights => @open_dialog = :nights
     :sound => sound.toggle()

@@ -1,11 +1,10 @@
 // The fortnight and the dealt nights, to pick from.
 import icons { Icon }
 import widgets/dialog
+import ./choosing
 import ./deal { Deal, Kind, last_number, number_from }
 import ./fortnight { nights }
-import ./play
 import ./scorebook
-import ./session
 import ./squares
 import ./stars { Stars }
 
@@ -27,7 +26,7 @@ pub view Calendar(on.close) {
     </p>
     <ol>
       for index, night in nights key index {
-        is_open = not session.is_making and session.game.puzzle == :fortnight(index)
+        is_open = choosing.current == :fortnight(index)
 
         <li>
           <button
@@ -36,7 +35,7 @@ pub view Calendar(on.close) {
             aria-current={if is_open { "true" } else { "false" }}
             autofocus={is_open}
             on.click={
-              play.choose_night(:fortnight(index))
+              choosing.choose(:fortnight(index))
               on.close()
             }
           >
@@ -56,7 +55,7 @@ pub view Calendar(on.close) {
 
 view KindRow(kind: Kind, on.close) {
   live progress = scorebook.scores.progress(kind)
-  live is_open = not session.is_making and session.game.puzzle.deal()?.kind == kind
+  live is_open = choosing.current?.deal()?.kind == kind
   var typed = "{@progress.first_unwon else 1}"
   var is_refused = false
   var is_by_key = true
@@ -68,7 +67,7 @@ view KindRow(kind: Kind, on.close) {
       return
     }
 
-    play.choose_dealt(Deal { kind, number })
+    choosing.choose_dealt(Deal { kind, number })
     on.close()
     if @is_by_key { squares.take_focus() }
   }

@@ -1,5 +1,6 @@
 // The banner at the foot of the bed, for when a night is won or lost.
 import icons { Icon }
+import ./choosing
 import ./fortnight { nights }
 import ./play
 import ./playback
@@ -33,9 +34,9 @@ view Won(on.show_nights) {
       </p>
     </div>
     match session.game.puzzle {
-      :dealt(night) => <NextNight on.click={play.start_dealt(night.deal.next())}/>
+      :dealt(night) => <NextNight on.click={choosing.choose_dealt(night.deal.next())}/>
       :fortnight(index) if index + 1 < nights.size => <NextNight
-        on.click={play.start_night(:fortnight(index + 1))}
+        on.click={choosing.choose(:fortnight(index + 1))}
       />
       :fortnight(_) => <button class="primary" autofocus on.click={on.show_nights()}>
         "See your fortnight"

@@ -1,12 +1,15 @@
 // The panel beside the bed, which says how the night is going.
 import icons { Icon }
 import ./aim
+import ./choosing
 import ./fortnight { nights }
+import ./hinting
 import ./links { CopyLink }
 import ./news
 import ./play
 import ./playback
 import ./session
+import ./shown
 import ./stars { Stars }
 import ./words
 
@@ -27,7 +30,7 @@ pub view Briefing() {
         <p class="eyebrow">"A dealt night"</p>
         <h2>{night.deal.title()}</h2>
         <div class="dealt">
-          <span>"Your best " <Stars count={play.shown_stars}/></span>
+          <span>"Your best " <Stars count={shown.best_stars}/></span>
           <CopyLink deal={night.deal}/>
         </div>
       }
@@ -47,10 +50,10 @@ pub view Controls() {
       <button disabled={not play.can_undo} on.click={play.take_back()}>
         <Icon name={icons.undo_2}/>"Undo"
       </button>
-      <button disabled={not play.can_undo} on.click={play.restart()}>
+      <button disabled={not play.can_undo} on.click={choosing.restart()}>
         <Icon name={icons.rotate_ccw}/>"Restart"
       </button>
-      <button disabled={not play.can_hint} on.click={play.give_hint()}>
+      <button disabled={not hinting.can_hint} on.click={hinting.give_hint()}>
         <Icon name={icons.lightbulb}/>
         "Hint"
       </button>
@@ -86,7 +89,7 @@ view WaitButton() {
 }
 
 view Goals() {
-  bed = play.shown_bed
+  bed = shown.bed
   (heads, intruders, woken) = (bed.heads_on_pillows(), bed.in_your_space(), bed.woken())
 
   <ul class="goals">

@@ -1,38 +1,19 @@
-// What the player can do to the night that's being played, and what they're told about it.
+// The player's moves: looking at a square, flopping, waiting and taking a flop back.
 import ./aim
-import ./deal { Deal }
-import ./game { Game }
 import ./grid { Square }
-import ./hints
+import ./hinting
 import ./news
 import ./playback
-import ./puzzle { Puzzle }
-import ./replay
 import ./scorebook
 import ./session
+import ./shown
 import ./turn { Flop, Turn, wait_on }
 import ./words
 
-// The square that the latest hint suggested, until the bed changes.
-pub var hinted: Square? = none
-
-pub live can_hint = not session.is_making and session.game.bed.outcome() != :settled
 pub live can_undo = not session.is_making and not session.game.flops.is_empty()
 
 // Wait can hurry the night's last flop along too, so it doesn't give away how that ends.
 pub live can_wait = session.is_under_way or playback.playing is not none
-
-// The panel follows the picture, so that it doesn't give away how a flop ends.
-pub live shown_bed = match playback.playing {
-  some(playing) => replay.bed_during(playing.turn, playing.beat)
-  none => session.game.bed
-}
-
-// So do a dealt night's best stars, though a win is saved at once.
-pub live shown_stars = if playback.playing is none { @best_stars } else { @stars_before_flop }
-
-live best_stars = scorebook.scores.stars(session.game.puzzle.title(), session.game.puzzle.par())
-var stars_before_flop = 0
 
 // A finger or a pen looks with its first tap, whatever was showing already.
 pub fn tap(square: Square) {
@@ -84,10 +65,10 @@ pub fn wait() {
 }
 
 fn show(turn: Turn) {
-  @hinted = none
+  hinting.forget()
   aim.move_to(none)
   news.tell(words.describe_turn(turn))
-  @stars_before_flop = @best_stars
+  shown.hold_stars()
   scorebook.save_if_won(session.game)
   playback.start(turn)
 }
@@ -95,69 +76,6 @@ fn show(turn: Turn) {
 pub fn take_back() {
   if not session.take_back() { return }
   playback.skip()
-  @hinted = none
+  hinting.forget()
   news.tell("That flop never happened.")
-}
-
-pub fn give_hint() {
-  // A hint is asked for by a key or a button too, so app.stet's claims would allow these.
-  claim never uses session.flop
-  claim never uses session.take_back
-  claim never uses session.start_night
-  claim never uses session.start_dealt
-
-  if not @can_hint { return }
-  playback.skip()
-  hint = hints.hint_for(session.game)
-  @hinted = if hint is :flop(square, _) { square } else { none }
-  news.tell(words.describe_hint(hint))
-}
-
-pub fn start_night(puzzle: Puzzle) {
-  forget_the_night()
-  session.start_night(puzzle)
-}
-
-pub fn start_dealt(deal: Deal) {
-  forget_the_night()
-  session.start_dealt(deal)
-}
-
-fn forget_the_night() {
-  playback.skip()
-  @hinted = none
-  aim.move_to(none)
-  news.invite()
-}
-
-pub fn restart() {
-  if not session.is_making { start_night(session.game.puzzle) }
-}
-
-// Choosing the night that you're on goes on with it, unless it's won.
-pub fn choose_night(puzzle: Puzzle) {
-  spec was = old session.game
-  spec goes_on = not (old session.is_making) and was.puzzle == puzzle and was.win() is none
-  claim session.game == if goes_on { was } else { Game(puzzle) }
-
-  if not session.is_making
-      and puzzle == session.game.puzzle
-      and session.game.bed.outcome() != :settled {
-    session.keep_again()
-  } else {
-    start_night(puzzle)
-  }
-}
-
-pub fn choose_dealt(deal: Deal) {
-  spec was = old session.game
-  spec goes_on = not (old session.is_making) and was.puzzle.deal() == deal and was.win() is none
-  claim if goes_on { session.game == was }
-
-  if session.making == deal { return }
-  if not session.is_making and session.game.puzzle.deal() == deal {
-    choose_night(session.game.puzzle)
-  } else {
-    start_dealt(deal)
-  }
 }

@@ -3,11 +3,11 @@ import browser
 import ./aim
 import ./family { Member }
 import ./paint/sleepers
-import ./play
+import ./shown
 
 pub view Roster() {
   pointed_at = if aim.target is some(:onto(square)) {
-    play.shown_bed.sleeper_at(square)?.who
+    shown.bed.sleeper_at(square)?.who
   } else {
     none
   }

@@ -1,9 +1,9 @@
 // The canvas that the bed is painted on.
 import browser
 import ./aim
+import ./hinting
 import ./paint/onlooker
 import ./paint/picture
-import ./play
 import ./playback
 import ./replay
 import ./scene { Scene }
@@ -30,7 +30,7 @@ fn keep_painting(canvas: HTMLCanvasElement) {
     now = await Window.next_frame()
     fit_to_screen(canvas)
     clock = if playback.wants_stillness() { 0.0 } else { now / 1000.0 }
-    picture.draw(pen, current_scene(), aim.forecast, play.hinted, clock)
+    picture.draw(pen, current_scene(), aim.forecast, hinting.starred, clock)
     onlooker.end_frame()
   }
 }
