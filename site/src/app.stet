@@ -23,8 +23,20 @@ import ./stage { Stage }
 // These claims cover every handler, including any that's added later. Once the page has opened,
 // they leave four ways to come by another game: a flop, an undo, a restart or another of the
 // fortnight, and a dealt night.
-claim never uses game.Game.flop except [session.opening_game, session.make, session.flop]
-claim never uses game.Game.new except [session.opening_game, session.make, session.start_night]
+claim never uses game.Game.flop except [
+  session.opening_game,
+  session.make_kept,
+  session.make_chosen,
+  session.flop,
+]
+
+claim never uses game.Game.new except [
+  session.opening_game,
+  session.make_kept,
+  session.make_chosen,
+  session.start_night,
+]
+
 claim never uses game.Game.take_back except [session.take_back]
 
 // Hints and the animation can't make a flop. Which events call these functions is only tested.

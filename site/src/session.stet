@@ -1,9 +1,8 @@
-// The game that's on the page. Only this file can change it, so it holds nothing but the three
-// changes: a flop, an undo and the start of a night. Each is kept in the browser as it's made.
-import worker
+// The game that's on the page. Only this file can change it: by a flop, an undo or opening a night.
+// Each change is kept in the browser as it's made.
+import ./background
 import ./bookmark { Bookmark, bookmark_of, start_of }
 import ./deal { Deal }
-import ./dealer { Dealt }
 import ./game { Game }
 import ./nightstand
 import ./puzzle { Puzzle }
@@ -58,7 +57,8 @@ pub fn start_night(puzzle: Puzzle) {
 
   // Restarting a night that has no flops changes nothing, so it leaves another tab's night kept.
   if puzzle == @game.puzzle and @game.flops.is_empty() and @making is none { return }
-  make.stop()
+  make_chosen.stop()
+  make_kept.stop()
   change_to(Game(puzzle))
   @making = none
 }
@@ -70,62 +70,46 @@ pub fn keep_again() {
   change_to(copy @game)
 }
 
-pub fn start_dealt(deal: Deal) { choose(deal, start_of(deal)) }
+pub fn start_dealt(deal: Deal) { make_chosen(deal, start_of(deal)) }
 
 // A link goes on with its night, if that's the one that was kept.
 pub fn start_linked(deal: Deal) {
   kept = nightstand.kept() else start_of(deal)
-  choose(deal, if kept.night == deal.title() { kept } else { start_of(deal) })
+  make_chosen(deal, if kept.night == deal.title() { kept } else { start_of(deal) })
 }
 
-// The choice is kept at once, so a reload that comes before the bed is ready still opens it.
-fn choose(deal: Deal, bookmark: Bookmark) {
-  nightstand.keep(bookmark)
-  make(deal, bookmark, was_chosen: true)
-}
-
-// A dealt night takes time, so opening_game couldn't reopen it.
-pub fn reopen_dealt() {
-  kept = nightstand.kept() else return
-  if kept.deal() is some(deal) { make(deal, kept, was_chosen: false) }
-}
-
-// If the flops are refused, a night that was chosen starts afresh, and a reload stays with
-// opening_game's.
-action make(deal: Deal, bookmark: Bookmark, was_chosen: Bool) {
+// The night starts afresh if the rules refuse the bookmark's flops.
+action make_chosen(deal: Deal, bookmark: Bookmark) {
   restart if running
 
+  make_kept.stop()
+
+  // The choice is kept at once, so a reload that comes before the bed is ready still opens it.
+  nightstand.keep(bookmark)
   @making = deal
-  night = await dealt_aside(deal)
-  if bookmark.reopen_on(:dealt(night)) is some(reopened) {
-    @game = reopened
-  } else if was_chosen {
-    change_to(Game(:dealt(night)))
+  puzzle = Puzzle.dealt(await background.deal_night(deal))
+  match bookmark.reopen_on(puzzle) {
+    some(reopened) => @game = reopened
+    none => change_to(Game(puzzle))
   }
 
   @making = none
 }
 
-// A bed has to be ready in five seconds, and this leaves a slow phone time to deal it itself.
-const worker_patience = 2s
+// A dealt night takes time, so opening_game couldn't reopen it.
+pub fn reopen_dealt() {
+  kept = nightstand.kept() else return
+  if kept.deal() is some(deal) { make_kept(deal, kept) }
+}
 
-// Deals in a worker, so that the page can go on. But a worker's script has to be downloaded, which
-// may fail or never end.
-fn dealt_aside(deal: Deal) -> Dealt {
-  answer = await race(
-    () => await worker.run(() => Dealt(deal)),
-    () => {
-      await sleep(worker_patience)
-      none
-    },
-  )
+// The page stays with opening_game's night if the rules refuse the flops that were kept.
+action make_kept(deal: Deal, kept: Bookmark) {
+  skip if running
 
-  if answer is some(night) { return night }
-  night = Dealt(deal)
-
-  // Presses have been held up meanwhile, and have to arrive before the bed is ready.
-  await sleep(50ms)
-  night
+  @making = deal
+  puzzle = Puzzle.dealt(await background.deal_night(deal))
+  if kept.reopen_on(puzzle) is some(reopened) { @game = reopened }
+  @making = none
 }
 
 fn change_to(next: Game) {
