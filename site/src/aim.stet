@@ -22,11 +22,24 @@ pub fn move_to(flop: Flop?) {
 
 // A pen hovers over other places as it's lifted away, so it keeps its first tap. A finger can't
 // hover, and aims by tapping.
-pub fn point_at(flop: Flop, event: PointerEvent) {
+fn point_at(flop: Flop, event: PointerEvent) {
   if event.pen { @target = flop } else if not event.touch { move_to(flop) }
 }
 
 // Leaving is no new aim, so a square that's still tapped gets its forecast back.
-pub fn point_away(event: PointerEvent) {
+fn point_away(event: PointerEvent) {
   if not event.touch { @target = news.tapped.map(square => Flop.onto(square)) }
+}
+
+// A button that aims at its flop while it has the pointer or the focus.
+pub view AimingButton(flop: Flop, children: view(), ...button) {
+  <button
+    on.focus={move_to(flop)}
+    on.blur={if @target == flop { move_to(none) }}
+    on.pointermove={point_at(flop, event)}
+    on.pointerleave={point_away(event)}
+    ...
+  >
+    children()
+  </button>
 }

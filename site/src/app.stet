@@ -13,6 +13,7 @@ import ./nightstand
 import ./paint/onlooker { Nobody, Onlooker }
 import ./panel { Briefing, Controls }
 import ./play
+import ./press
 import ./roster { Roster }
 import ./scorebook
 import ./session
@@ -41,8 +42,10 @@ claim never uses game.Game.take_back except [session.take_back]
 
 // Hints and the animation can't make a flop. Which events call these functions is only tested.
 claim never uses session.flop except [play.flop, play.wait]
-claim never uses play.flop except [squares.finish_press]
-claim never uses play.wait except [obey, panel.finish_wait]
+claim never uses play.flop except [press.finish_on_square]
+claim never uses play.wait except [obey, press.finish_on_wait]
+claim never uses press.finish_on_square except [squares.SquareButton]
+claim never uses press.finish_on_wait except [panel.WaitButton]
 
 // Nor can they undo one or start a night, which takes obey, opening the page, or a handler in one
 // of these views. Nights has to go through the two functions that keep the current night's flops.

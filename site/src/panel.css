@@ -69,7 +69,7 @@ h2 {
   gap: 0.35rem;
 }
 
-.buttons button {
+.buttons :global(button) {
   flex: 1 0 auto;
   gap: 0.3rem;
   padding-inline: 0.45rem;
@@ -97,7 +97,7 @@ h2 {
 
 /* The narrowest phones only have room for four buttons if each icon is over its word. */
 @media (max-width: 24rem), (max-width: 50rem) and (max-height: 30rem) and (orientation: landscape) {
-  .buttons button {
+  .buttons :global(button) {
     flex-direction: column;
     gap: 0.1rem;
     height: auto;

@@ -1,13 +1,13 @@
 // The panel beside the bed, which says how the night is going.
 import icons { Icon }
-import ./aim
+import ./aim { AimingButton }
 import ./choosing
 import ./fortnight { nights }
 import ./hinting
 import ./links { CopyLink }
 import ./news
 import ./play
-import ./playback
+import ./press
 import ./session
 import ./shown
 import ./stars { Stars }
@@ -63,29 +63,15 @@ pub view Controls() {
   </section>
 }
 
-// A press that began while the bed was being made is too early, however late it ends.
-var is_too_early = false
-
-fn finish_wait(event: PointerEvent) {
-  // A key's click counts none, and a disabled button hears no keys.
-  if replace(edit @is_too_early, false) and event.click_count > 0 { return }
-
-  // A double click is one wait, but someone who goes on clicking means it.
-  if event.click_count == 2 { playback.skip() } else { play.wait() }
-}
-
 view WaitButton() {
-  <button
+  <AimingButton
+    flop={:wait}
     disabled={not play.can_wait}
-    on.focus={aim.move_to(:wait)}
-    on.blur={if aim.target == :wait { aim.move_to(none) }}
-    on.pointermove={aim.point_at(:wait, event)}
-    on.pointerleave={aim.point_away(event)}
-    on.pointerdown={@is_too_early = session.is_making}
-    on.click={finish_wait(event)}
+    on.pointerdown={press.begin_on_wait(event)}
+    on.click={press.finish_on_wait(event)}
   >
     <Icon name={icons.hourglass}/>"Wait"
-  </button>
+  </AimingButton>
 }
 
 view Goals() {

@@ -26,41 +26,39 @@ fn try_out(square: Square) {
   playback.skip()
   if not session.is_under_way { return }
   aim.move_to(:onto(square))
-  if session.game.bed.sleeper_at(square) is some(sleeper) {
-    news.tell(words.taken_by(sleeper.who))
-  } else {
+  if session.game.bed.is_free(square) {
     news.ask_for_second_tap(square)
+  } else {
+    explain_refusal(:onto(square))
   }
 }
+
+// These are two, so that app.stet can claim who may call each.
+pub fn flop(square: Square) { attempt(:onto(square)) }
+
+pub fn wait() { attempt(:wait) }
 
 // A press while the bed is still moving only hurries it along.
-pub fn flop(square: Square) {
+fn attempt(chosen: Flop) {
   if playback.playing is not none {
     playback.skip()
-    return
+  } else if session.flop(chosen) is some(turn) {
+    show(turn)
+  } else {
+    explain_refusal(chosen)
   }
-
-  if session.game.bed.outcome() != :unsettled { return }
-  if session.game.bed.sleeper_at(square) is some(sleeper) {
-    news.tell(words.taken_by(sleeper.who))
-    return
-  }
-
-  if session.flop(:onto(square)) is some(turn) { show(turn) }
 }
 
-pub fn wait() {
-  if playback.playing is not none {
-    playback.skip()
-    return
-  }
-
-  if not session.is_under_way { return }
-  match session.flop(:wait) {
-    some(turn) => show(turn)
-    none => news.tell(
-      if wait_on(session.game.bed) is none { words.nobody_would_roll } else { words.shortcut }
-    )
+// Once the night is over, its banner is the reason.
+fn explain_refusal(refused: Flop) {
+  bed = session.game.bed
+  if bed.outcome() != :unsettled { return }
+  match refused {
+    // This is said even if the next bed is being made by the time that the press ends.
+    :onto(square) => if bed.sleeper_at(square) is some(it) { news.tell(words.taken_by(it.who)) }
+    // W is heard even while Wait is disabled.
+    :wait if session.is_making => {}
+    :wait => news.tell(if wait_on(bed) is none { words.nobody_would_roll } else { words.shortcut })
   }
 }
 
