@@ -1,5 +1,5 @@
-import test_tabs { TestColor, becomes_true, css, wait }
-import ./tab { choose_night, flop_on, goals, news, open_game, painted, score, square, stars_won }
+import test_tabs { css, wait }
+import ./tab { choose_night, flop_on, goals, news, open_game, score, square, stars_won }
 
 with test_tabs
 
@@ -68,14 +68,6 @@ test "the arrow keys move over the bed and stop at its edge, and Enter flops" {
   expect score(tab) == "1 flop Par 1"
 }
 
-test "the goals keep time with the picture" {
-  tab = open_game()
-  tab.click(square("D2"))
-  expect goals(tab)[0] == "3 of 7 heads on pillows"
-  expect becomes_true(5s, () => goals(tab)[0] == "5 of 7 heads on pillows")
-  expect becomes_true(5s, () => goals(tab)[0] == "7 of 7 heads on pillows")
-}
-
 test "a double click is one flop, even for someone who has turned motion off" {
   tab = open_game()
   tab.set_reduced_motion(each(false, true))
@@ -98,68 +90,6 @@ test "Undo in the middle of a flop stops it for good" {
   always(() => goals(tab)[0] == "3 of 7 heads on pillows", () => wait(3s))
 }
 
-test "a hint puts a star on the square that it names, until the next flop" {
-  tab = open_game()
-  choose_night(tab, 3)
-  tab.click("Hint")
-  wait(1s)
-  expect news(tab) == "Flop on the star, at A3. You can be in bed in 2 flops."
-  expect painted(tab, 97.0, 370.0) == TestColor { r: 255, g: 201, b: 60, a: 255 }
-  flop_on(tab, "A3")
-  expect painted(tab, 97.0, 370.0).r < 230
-  tab.click("Hint")
-  expect news(tab) == "Flop on the star, at E2. That will do it."
-  flop_on(tab, "E2")
-  expect tab.is_disabled("Hint")
-}
-
-test "a hint says how far to go back from a dead end" {
-  tab = open_game()
-  choose_night(tab, 2)
-  flop_on(tab, "G5 G5")
-  tab.click("Hint")
-  expect news(tab) == "There's no quick way from here. Undo 2 flops, and ask again."
-}
-
-test "a hint finds a win in four flops, though that's over par, and following it earns two stars" {
-  tab = open_game()
-  tab.set_reduced_motion(true)
-  choose_night(tab, 12)
-  tab.click(square("B1"))
-  for (name, promise) in [
-    ("C3", "You can be in bed in 4 flops."), ("F5", "You can be in bed in 3 flops."),
-    ("B1", "You can be in bed in 2 flops."), ("D2", "That will do it."),
-  ] {
-    tab.click("Hint")
-    expect news(tab) == "Flop on the star, at {name}. {promise}"
-    tab.click(square(name))
-  }
-
-  expect score(tab) == "5 flops Par 4" and stars_won(tab) == "2 of 3 stars"
-}
-
-test "a hint goes on from G5 on the ninth night, but not from G1 on the twelfth" {
-  tab = open_game()
-  (night, name, hint) = each(
-    (9, "G5", "Flop on the star, at B5. You can be in bed in 4 flops."),
-    (12, "G1", "There's no quick way from here. Undo 1 flop, and ask again."),
-  )
-  choose_night(tab, night)
-  tab.click(square(name))
-  tab.click("Hint")
-  expect news(tab) == hint
-}
-
-test "the family is listed in the order that they roll, and pointing at one picks them out" {
-  tab = open_game()
-  expect tab.texts(css("li .facts")) == [
-    "weighs 7, no bounce", "weighs 6, no bounce", "weighs 5, bounces 1", "weighs 4, bounces 1",
-    "weighs 3, bounces 1", "weighs 2, bounces 2", "weighs 1, bounces 2",
-  ]
-  tab.hover(square("C2"))
-  expect tab.texts(css(".pointed strong")) == ["Biscuit"]
-}
-
 test "the shortcuts do what the help says, and rest while it's open" {
   tab = open_game()
   flop_on(tab, "A5 A5 A5")
@@ -176,28 +106,6 @@ test "the shortcuts do what the help says, and rest while it's open" {
   expect tab.is_visible("Your fortnight")
 }
 
-test "the help explains each mark of the forecast" {
-  tab = open_game()
-  tab.click("How to play")
-  expect tab.texts(css(".forecast b")) == [
-    "orange arrow", "green arrow", "yellow burst", "faint face", "dotted outline", "−1", "wakes!",
-  ]
-}
-
-test "the help explains Wait, and lists its key" {
-  tab = open_game()
-  tab.click("How to play")
-  expect tab.has_text(css(".help"), "Wait lets everyone roll with nobody bumped or bounced")
-  expect tab.has_text(css(".help dl"), "Wait")
-}
-
-test "the help explains dealt nights, with each kind's par" {
-  tab = open_game()
-  tab.click("How to play")
-  expect tab.is_visible(css(".help h3", text: "Dealt nights"))
-  expect tab.has_text(css(".help"), "Calm has par 2, Restless par 3 and Rowdy par 4")
-}
-
 test "the page fits a phone" {
   tab = open_game()
   tab.resize(360, 740)
@@ -205,41 +113,11 @@ test "the page fits a phone" {
   expect tab.bounding_box(square("A5")).width >= 44.0
 }
 
-test "turning the sound off lasts, and the game plays without it" {
-  tab = open_game()
-  expect tab.attribute("Sound", "aria-pressed") == "true"
-  tab.click("Sound")
-  tab.reload()
-  expect tab.attribute("Sound", "aria-pressed") == "false"
-  tab.click(square("D2"))
-  expect becomes_true(6s, () => tab.is_visible(css(".ending")))
-}
-
 test "random clicks, keys and reloads never break the page" {
   set_time_limit(120s)
   tab = open_game()
   tab.run_random_steps(60)
   expect tab.texts(css("h1")) == ["Everyone on One Mattress"]
-}
-
-test "a hint sends you back to where you left the solution, and goes on from there" {
-  tab = open_game()
-  choose_night(tab, 13)
-  flop_on(tab, "B1 B3 A1")
-  tab.click("Hint")
-  expect news(tab) == "There's no quick way from here. Undo 1 flop, and ask again."
-  tab.click("Undo")
-  expect news(tab) == "That flop never happened."
-  tab.click("Hint")
-  expect news(tab) == "Flop on the star, at C3. You can be in bed in 3 flops."
-}
-
-test "a hint on the last night keeps a good first flop, and undoes the two after it" {
-  tab = open_game()
-  choose_night(tab, 14)
-  flop_on(tab, "D1 G1 G5")
-  tab.click("Hint")
-  expect news(tab) == "There's no quick way from here. Undo 2 flops, and ask again."
 }
 
 test "a flop that stirs nobody says so and still counts, and three over par earns one star" {

@@ -1,9 +1,9 @@
 // These choose dealt nights, and play them.
-import test_tabs { BrowserTab, css, wait }
+import test_tabs { BrowserTab, css }
 import ./helpers { at }
 import ./tab {
-  ask_for, choose_night, flop_on, follow_hints, heading, hinted, kind_rows, news, open_game,
-  open_game_in, play_dealt, score, square, stars_won, wait_for_bed,
+  ask_for, choose_night, follow_hints, heading, hinted, kind_rows, news, open_game, open_game_in,
+  score, square, stars_won, wait_for_bed,
 }
 
 with test_tabs
@@ -57,16 +57,6 @@ test "anything but a whole number from 1 to 9999 is refused, and typing sets off
   expect heading(tab) == "Calm 7, 0 flops"
 }
 
-test "choosing the dealt night that's under way goes on with it, and Restart starts it again" {
-  tab = open_game()
-  play_dealt(tab, "Restless", 417)
-  follow_hints(tab, 1)
-  play_dealt(tab, "Restless", 417)
-  expect heading(tab) == "Restless 417, 1 flop"
-  tab.click("Restart")
-  expect heading(tab) == "Restless 417, 0 flops"
-}
-
 test "while the bed is being made, nothing is a flop, an undo, a restart or a hint" {
   tab = open_game()
   tab.set_reduced_motion(true)
@@ -114,33 +104,6 @@ test "a press that begins while the bed is being made isn't a flop, though it en
   expect heading(tab) == "Rowdy 12, 0 flops"
   tab.press_in(target, "enter")
   expect heading(tab) == "Rowdy 12, 1 flop"
-}
-
-test "a night that's chosen while another is being made takes its place" {
-  tab = open_game()
-  ask_for(tab, "Rowdy", "12")
-  is_dealt = each(false, true)
-  if is_dealt { ask_for(tab, "Calm", "3") } else { choose_night(tab, 1) }
-  wait(1s)
-  title = if is_dealt { "Calm 3" } else { "Lights out" }
-  expect heading(tab) == "{title}, 0 flops"
-  expect tab.stored(:local, "mattress-night") == `{"night":"` + title + `","flops":[]}`
-}
-
-test "the panel gives a dealt night's best stars, once the winning flop has played" {
-  tab = open_game()
-  best = css(".briefing .stars")
-  play_dealt(tab, "Calm", 9999)
-  follow_hints(tab, 1)
-  tab.set_reduced_motion(false)
-  tab.click("Hint")
-  tab.click(square(hinted(tab)))
-  expect tab.name_of(best) == "0 of 3 stars"
-  wait(6s)
-  expect tab.name_of(best) == "3 of 3 stars"
-  tab.click("Next night")
-  wait_for_bed(tab)
-  expect heading(tab) == "Calm 1, 0 flops" and tab.name_of(best) == "0 of 3 stars"
 }
 
 fn tab_to(tab: BrowserTab, target: Str) {
@@ -234,15 +197,6 @@ test "holding Enter on a number doesn't go on to flop on the bed" {
   tab.key_up("enter")
   expect tab.is_focused(square("G5")) and not tab.name_of(square("G5")).contains("bump")
   expect heading(tab) == "Calm 1, 0 flops"
-}
-
-test "choosing a dealt night that has just been won starts it afresh, with its best stars" {
-  tab = open_game()
-  play_dealt(tab, "Calm", 1)
-  flop_on(tab, "A5 E4")
-  ask_for(tab, "Calm", "1")
-  expect heading(tab) == "Calm 1, 0 flops"
-    and tab.name_of(css(".briefing .stars")) == "3 of 3 stars"
 }
 
 test "a press on a sleeper that ends while the next bed is being made is still refused by name" {

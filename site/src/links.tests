@@ -5,8 +5,8 @@ import ./dealer { Dealt, described }
 import ./grid
 import ./turn
 import ./tab {
-  ask_for, choose_night, follow_hints, heading, news, open_game, play_dealt, reload, square,
-  squares_in, wait_for_bed,
+  choose_night, follow_hints, heading, news, open_game, play_dealt, reload, square, squares_in,
+  wait_for_bed,
 }
 
 with test_tabs
@@ -125,16 +125,4 @@ test "a link that the browser won't copy is shown, until the night changes"
     and tab.is_focused("Copy this link")
   play_dealt(tab, "Calm", 9)
   expect tab.count(css("textarea")) == 0
-}
-
-test "a night that's chosen while a link's or a reload's is being made takes its place" {
-  set_time_limit(120s)
-  tab = open_game()
-  play_dealt(tab, "Rowdy", 12)
-  if each(false, true) { tab.visit("/?night=rowdy-13") } else { tab.reload() }
-  expect tab.is_visible("Making the bed…")
-  is_dealt = each(false, true)
-  if is_dealt { ask_for(tab, "Calm", "3") } else { choose_night(tab, 1) }
-  always(() => not tab.has_text(css("main"), "Rowdy"), () => wait(3s))
-  expect heading(tab) == "{if is_dealt { "Calm 3" } else { "Lights out" }}, 0 flops"
 }

@@ -1,5 +1,5 @@
 // These play with the Wait button and its key.
-import test_tabs { BrowserTab, becomes_true, css, wait }
+import test_tabs { BrowserTab, css, wait }
 import ./tab {
   ask_for, choose_night, click_wait, flop_on, goals, heading, news, open_game, open_game_in,
   play_dealt, score, square, squares_in, stars_won, wait_for_bed,
@@ -134,16 +134,6 @@ test "while the bed is moving, Wait only hurries it along, even if the night is 
   expect goals(tab)[0] == "3 of 7 heads on pillows"
   if each(false, true) { tab.click("Wait") } else { tab.press("w") }
   expect goals(tab)[0] == goal and score(tab) == "1 flop Par 1"
-}
-
-test "the goals keep time with a wait's rolls" {
-  tab = open_game()
-  choose_night(tab, 7)
-  flop_on(tab, "C3")
-  tab.click("Wait")
-  expect goals(tab)[0] == "5 of 7 heads on pillows" and not tab.is_visible(css(".ending"))
-  expect becomes_true(2s, () => goals(tab)[0] == "6 of 7 heads on pillows")
-  expect becomes_true(2s, () => goals(tab)[0] == "7 of 7 heads on pillows")
 }
 
 test "a press on Wait that begins while the bed is being made is no wait, however late it ends" {

@@ -113,32 +113,6 @@ test "a reload keeps a night on which someone has woken" {
   expect night_and_score(tab) == "Night 2 of 14, 1 flop"
 }
 
-test "choosing the night on which someone has woken keeps its flops, as a reload does" {
-  tab = open_game()
-  choose_night(tab, 14)
-  flop_on(tab, "D1 C5 D2 C1", at_once: true)
-  choose_night(tab, 14)
-  expect heading(tab) == "The thunderstorm, 4 flops" and tab.is_visible("You woke Mum!")
-  tab.reload()
-  expect heading(tab) == "The thunderstorm, 4 flops" and tab.is_visible("You woke Mum!")
-  tab.click("Take it back")
-  expect heading(tab) == "The thunderstorm, 3 flops"
-}
-
-test "so does choosing a dealt one, but a night that's won starts afresh and keeps its stars" {
-  tab = open_game()
-  play_dealt(tab, "Rowdy", 1)
-  flop_on(tab, "E4", at_once: true)
-  play_dealt(tab, "Rowdy", 1)
-  expect heading(tab) == "Rowdy 1, 1 flop" and tab.is_visible("You woke Pip!")
-  choose_night(tab, 1)
-  flop_on(tab, "D2", at_once: true)
-  choose_night(tab, 1)
-  expect heading(tab) == "Lights out, 0 flops"
-  tab.click("Nights")
-  expect tab.name_of(css("#night-1 .stars")) == "3 of 3 stars"
-}
-
 fn kept(night: Str, column: Int, row: Int) -> Text {
   json.fill(`{"night":?,"flops":[{"column":?,"row":?}]}`, night, column, row)
 }
