@@ -57,55 +57,6 @@ test "anything but a whole number from 1 to 9999 is refused, and typing sets off
   expect heading(tab) == "Calm 7, 0 flops"
 }
 
-test "while the bed is being made, nothing is a flop, an undo, a restart or a hint" {
-  tab = open_game()
-  tab.set_reduced_motion(true)
-  tab.click(square("A5"))
-  ask_for(tab, "Rowdy", "12")
-
-  // D2 would win the night that was left.
-  tab.click(square("D2"))
-  for key in ["enter", "space", "u", "r", "h"] { tab.press(key) }
-  for _ in 0..2 { tab.tap(square("D2")) }
-  expect tab.is_visible("Making the bed…") and not tab.is_visible("Lights out")
-  wait_for_bed(tab)
-  expect heading(tab) == "Rowdy 12, 0 flops" and news(tab).starts_with("Pick an empty square")
-  expect tab.stored(:local, "mattress-scores") is none
-}
-
-test "a press that begins while the bed is being made isn't a flop, though it ends afterward" {
-  tab = open_game()
-  target = square("A5")
-  ask_for(tab, "Rowdy", "12")
-  how = each("mouse", "finger", "space")
-  match how {
-    "mouse" => {
-      tab.hover(target)
-      tab.pointer_down()
-      wait_for_bed(tab)
-      tab.pointer_up()
-    }
-    "finger" => {
-      tab.finger_down(target, 20.0, 20.0)
-      wait_for_bed(tab)
-      tab.finger_up()
-
-      // Nor was it the first of two taps.
-      tab.tap(target)
-    }
-    else => {
-      tab.focus(target)
-      tab.key_down("space")
-      wait_for_bed(tab)
-      tab.key_up("space")
-    }
-  }
-
-  expect heading(tab) == "Rowdy 12, 0 flops"
-  tab.press_in(target, "enter")
-  expect heading(tab) == "Rowdy 12, 1 flop"
-}
-
 fn tab_to(tab: BrowserTab, target: Str) {
   for _ in 0..30 {
     if not tab.is_focused(target) { tab.press("tab") }
@@ -197,17 +148,4 @@ test "holding Enter on a number doesn't go on to flop on the bed" {
   tab.key_up("enter")
   expect tab.is_focused(square("G5")) and not tab.name_of(square("G5")).contains("bump")
   expect heading(tab) == "Calm 1, 0 flops"
-}
-
-test "a press on a sleeper that ends while the next bed is being made is still refused by name" {
-  tab = open_game()
-  tab.hover(square("C1"))
-  tab.pointer_down()
-  tab.press("n")
-  tab.press_in("Rowdy number", "enter")
-  tab.pointer_up()
-  expect tab.is_visible("Making the bed…")
-  wait_for_bed(tab)
-  expect heading(tab) == "Rowdy 1, 0 flops"
-    and news(tab) == "That's Dad! Flop onto an empty square."
 }

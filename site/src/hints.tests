@@ -80,7 +80,7 @@ test "after any first flop on any night, following the hints wins just when they
   }
 }
 
-test "on a dealt night too, hints keep to par where they can, and win after any first flop" {
+test "on a dealt night, hints keep to par where they can, and win after any first flop" {
   set_time_limit(5m)
   start = Game(:dealt(Dealt(Deal { kind: each(Kind.all), number: each(1, 9999) })))
   var known = Map<(List<Sleeper>, Blanket, Int), Bool>()

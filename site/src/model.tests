@@ -111,7 +111,7 @@ test "any flops and waits on any night go as the plain version says" (night: u8,
   compare_with_model(nights[Int(night) % nights.size].bed(), flops)
 }
 
-test "so do flops on a bed where everyone lies anywhere" (
+test "flops and waits on a bed where everyone lies anywhere go as the plain version says" (
   seed: u32,
   blanket: Blanket,
   flops: List<u8>,

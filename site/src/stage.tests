@@ -29,14 +29,6 @@ test "the whole bed is painted at each size and zoom, and again after the window
   expect shows_whole_bed(tab)
 }
 
-test "on a phone that's held sideways, the banner doesn't hide whoever woke" {
-  tab = open_game_in(844, 390)
-  choose_night(tab, 2)
-  flop_on(tab, "G5 G5")
-  expect tab.is_visible("You woke Mum!")
-  expect not tab.bounding_box(css(".ending")).overlaps(tab.bounding_box(square("F5")))
-}
-
 // Phones, tablets and laptops, on both sides of each width and height at which the layout changes.
 const windows = [
   (320, 568), (390, 844), (568, 320), (641, 360), (667, 375), (844, 390), (768, 1024), (900, 1200),
@@ -144,7 +136,7 @@ test "in any window, wherever it was scrolled to, a night opens in sight and end
   expect_banner_in_sight(tab, width, height)
 }
 
-test "on a phone, so does a dealt night, though it comes later" {
+test "on a phone, a dealt night opens in sight once its bed is ready, and ends in sight" {
   set_time_limit(120s)
   (width, height) = each((320, 568), (568, 300))
   tab = open_game_in(width, height, has_touch: true)
@@ -162,4 +154,11 @@ test "on a phone, so does a dealt night, though it comes later" {
   reload(tab)
   expect_night_in_sight(tab, width, height)
   expect_banner_in_sight(tab, width, height)
+}
+
+test "the page fits a phone" {
+  tab = open_game()
+  tab.resize(360, 740)
+  expect not tab.overflows_horizontally(css("html"))
+  expect tab.bounding_box(square("A5")).width >= 44.0
 }

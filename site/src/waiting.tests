@@ -35,7 +35,7 @@ test "a wait can't be the only way to win, since a hint would then say that ther
   expect allowed_turn(:fortnight(0), bed, :wait) is none
 }
 
-test "nor can it be quicker than every flop on a square" {
+test "a wait can't lead to a quicker win than every flop on a square" {
   names = "E4 D1 E1 E1 E1 D4 B5 B5 A2 E4"
   bed = bed_after(Dealt(Deal { kind: :restless, number: 1965 }).layout.bed, names)
   waited = wait_on(bed) else panic("nobody rolled")
@@ -43,7 +43,7 @@ test "nor can it be quicker than every flop on a square" {
   expect not allows_wait(:restless, 1965, names)
 }
 
-test "any other wait on a crowded bed is allowed, even one that wins or keeps to par" {
+test "a wait on a crowded bed is allowed if it's no shortcut, even one that wins or keeps to par" {
   expect allows_wait(:calm, 36, "") and allows_wait(:calm, 44, "")
   expect allows_wait(:calm, 522, "B1") and allows_wait(:restless, 244, "F3")
 }
