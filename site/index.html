@@ -6,7 +6,7 @@
   <meta name="description" content="A bedtime puzzle: flop onto a sagging family bed until every head is on a pillow.">
   <link rel="icon" href="/moon.svg">
   <title>Everyone on One Mattress</title>
-  <!-- Stet keeps the scroll in the history and goes back to it, but a night has to open in sight. -->
+  <!-- Forgets the scroll that Stet keeps in the history. src/sight.stet says why. -->
   <script>history.replaceState(null, "")</script>
   %SCRIPTS%
   %STYLES%

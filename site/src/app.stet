@@ -20,6 +20,7 @@ import ./session
 import ./sound
 import ./squares
 import ./stage { Stage }
+import ./surface { picture_height, picture_width }
 
 // These claims cover every handler, including any that's added later. Once the page has opened,
 // they leave four ways to come by another game: a flop, an undo, a restart or another of the
@@ -88,6 +89,7 @@ fn obey(order: Order) {
 view Page() {
   <div
     class="room dark"
+    style.--picture-ratio="{picture_width} / {picture_height}"
     on.mount={keyboard.watch_focus()}
     on.keydown={
       order = @keys.press(event, commands) else return

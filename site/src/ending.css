@@ -1,7 +1,11 @@
-/* It hangs from the footboard, so that it hides no square however tall it gets. */
+/* It hangs from the footboard, so that it hides no square however tall it gets. On a phone that's
+   held sideways, style.css puts it beside the bed. */
 .ending {
+  /* The picture goes on below the mattress, by this share of its width. */
+  --footboard-height: 11%;
+
   position: relative;
-  margin: -11% 6% 0;
+  margin: calc(-1 * var(--footboard-height)) 6% 0;
   scroll-margin-block: 0.25rem;
   display: flex;
   flex-wrap: wrap;
@@ -44,16 +48,4 @@ button { flex: none; }
     margin-inline: 0.6rem;
     padding: 0.6rem 0.8rem;
   }
-}
-
-/* There's no room under the bed here, so it's beside it. */
-@media (max-height: 30rem) and (orientation: landscape) {
-  .ending {
-    margin: 0;
-    gap: 0.4rem 0.75rem;
-    padding: 0.5rem 0.7rem;
-  }
-
-  /* At this end, a double tap's second half can't land on Restart. */
-  button { margin-inline-start: auto; }
 }

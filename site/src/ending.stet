@@ -6,6 +6,7 @@ import ./play
 import ./playback
 import ./scores { stars_for }
 import ./session
+import ./sight
 import ./stars { Stars }
 import ./words
 
@@ -19,13 +20,10 @@ pub view Ending(on.show_nights) {
   }
 }
 
-// The focus alone would only bring the button.
-fn bring_into_sight() { Window.scroll_into_view("ending") }
-
 view Won(on.show_nights) {
   (par, flops) = (session.game.puzzle.par(), session.game.flops.size)
 
-  <section id="ending" class="ending" role="alert" on.mount={bring_into_sight()}>
+  <section id="ending" class="ending" role="alert" on.mount={sight.show_banner()}>
     <div>
       <h2>"Good night, everyone " <Stars count={stars_for(flops, par)}/></h2>
       <p>
@@ -52,7 +50,7 @@ view NextNight(...button) {
 view Lost() {
   woken = session.game.bed.woken()
 
-  <section id="ending" class="ending lost" role="alert" on.mount={bring_into_sight()}>
+  <section id="ending" class="ending lost" role="alert" on.mount={sight.show_banner()}>
     <div>
       <h2>"You woke {words.names(woken)}!"</h2>
       <p>

@@ -1,3 +1,5 @@
+/* style.css changes some of this for a phone that's held sideways. */
+
 p, h2, ul { margin: 0; }
 
 .briefing { grid-area: briefing; }
@@ -83,12 +85,12 @@ h2 {
   line-height: 1.4;
 }
 
-@media (min-width: 56rem) and (height > 30rem) {
+@media (min-width: 56rem) {
   .briefing { padding-top: 0.6rem; }
 }
 
 /* On a phone, what you need between flops comes straight after the bed. */
-@media (max-width: 40rem), (max-height: 30rem) and (orientation: landscape) {
+@media (max-width: 40rem) {
   h2 { font-size: 1.4rem; }
   .briefing p:last-child { font-size: 0.9rem; }
   .buttons, .news { order: -1; }
@@ -96,15 +98,11 @@ h2 {
 }
 
 /* The narrowest phones only have room for four buttons if each icon is over its word. */
-@media (max-width: 24rem), (max-width: 50rem) and (max-height: 30rem) and (orientation: landscape) {
+@media (max-width: 24rem) {
   .buttons :global(button) {
     flex-direction: column;
     gap: 0.1rem;
     height: auto;
     padding-block: 0.35rem;
   }
-}
-
-@media (max-height: 30rem) and (orientation: landscape) {
-  .controls { padding: 0.5rem; }
 }

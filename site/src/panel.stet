@@ -10,16 +10,13 @@ import ./play
 import ./press
 import ./session
 import ./shown
+import ./sight
 import ./stars { Stars }
 import ./words
 
 pub view Briefing() {
-  // Each night opens at the top of the page, wherever the last one had left it.
-  <section
-    class="briefing"
-    key={session.game.puzzle.title()}
-    on.mount={Window.scroll("html", 0, 0)}
-  >
+  // The key mounts this again for each night, which sight.stet relies on.
+  <section class="briefing" key={session.game.puzzle.title()} on.mount={sight.show_night()}>
     match session.game.puzzle {
       :fortnight(index) => {
         <p class="eyebrow">"Night {index + 1} of {nights.size}"</p>

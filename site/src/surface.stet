@@ -2,7 +2,8 @@
 import ./bed { Bed }
 import ./grid { Square, columns, rows }
 
-// The picture is drawn at this size, and then scaled to fit the screen.
+// The picture is drawn at this size, and then scaled to fit the screen. Page hands its shape to
+// style.css, as --picture-ratio.
 pub const picture_width = 800.0
 pub const picture_height = 730.0
 

@@ -2,7 +2,7 @@
 import browser
 import ./pen { disc, glow, line, oval, placed, shape, write }
 import ../grid { Square, columns, rows }
-import ../surface { middle_of, unsagged }
+import ../surface { middle_of, picture_height, picture_width, unsagged }
 
 const wood = "#8a5538"
 const dark_wood = "#5c3526"
@@ -73,7 +73,7 @@ pub fn dim_the_room(pen: CanvasRenderingContext2D, darkness: F64, clock: F64) {
   shade.add_color_stop(0, "rgb(40 20 90 / 0.08)")
   shade.add_color_stop(1, "rgb(16 14 96 / 0.62)")
   pen.fill_style = shade
-  pen.fill_rect(0, 0, 800, 730)
+  pen.fill_rect(0, 0, picture_width, picture_height)
   for (x, y) in [(400.0, 340.0), (540.0, 340.0), (340.0, 476.0), (480.0, 476.0)] {
     shape(pen, "M{x} {y} h126 l-54 122 h-126 Z", "rgb(225 235 255 / 0.2)")
   }
